@@ -1,0 +1,35 @@
+// Compares the package with a plain list of pairs, which is searched from the start.
+import twoway { TwoWayMap }
+
+// With so few keys, random steps often collide.
+type Name = Int where 0 <= it < 5
+type Code = Int where 10 <= it < 15
+type Pair = (Int, Int)
+type Step = displace(Name, Code)
+
+fn collide(a: Pair, b: Pair) -> Bool { a != b and (a.0 == b.0 or a.1 == b.1) }
+
+fn expect_same(map: TwoWayMap<Int, Int>, model: [Pair]) {
+  expect map.pairs().sorted() == model.sorted()
+  expect map.size() == model.size and map.is_empty() == model.is_empty()
+  for key in 0..25 {
+    expect map.right_of(key) == model.first_where(pair => pair.0 == key)?.1
+    expect map.left_of(key) == model.first_where(pair => pair.1 == key)?.0
+  }
+}
+
+test "the map agrees with a list of pairs" (steps: List<Step>) {
+  var map = TwoWayMap<Int, Int>.new(), model = List<Pair>()
+  for step in steps {
+    match step {
+      :displace(name, code) => {
+        in_the_way = model.filter(pair => collide(pair, (name, code)))
+        expect map.insert_or_displace(name, code).sorted() == in_the_way.sorted()
+        model.retain(pair => not in_the_way.has(pair))
+        model.push_unique((name, code))
+      }
+    }
+
+    expect_same(map, model)
+  }
+}

@@ -1,0 +1,124 @@
+// A one-to-one map that can be searched from either side, such as names and their codes.
+//
+// It holds pairs, written as (left, right) tuples, and no two of them share a left key or a right
+// key. Lookups and removals take constant time on average, as do insertions (amortized).
+
+pub module
+
+must only panic explicitly
+
+// The keys at the same position in the two sets are partners. So each key is stored once, and there
+// is no second index that could disagree with the first.
+pub type TwoWayMap<L: Key + Copy + Owned, R: Key + Copy + Owned> { lefts: Set<L>, rights: Set<R> }
+  claim @lefts.size == @rights.size
+
+pub fn TwoWayMap.new() -> TwoWayMap<L, R> {
+  claim result.size() == 0
+  claim every l: L, r: R { not result.has_pair(l, r) }
+
+  TwoWayMap { lefts: Set(), rights: Set() }
+}
+
+// Returns the number of pairs.
+pub fn TwoWayMap.size(self) -> Size { @lefts.size }
+
+pub fn TwoWayMap.is_empty(self) -> Bool { @lefts.is_empty() }
+
+// Returns the partner of a left key, or none if no pair has that key.
+pub fn TwoWayMap.right_of(self, left: read L) -> read R? {
+  from self
+
+  @rights.key_at(try @lefts.position(left))
+}
+
+// Returns the partner of a right key, or none if no pair has that key.
+pub fn TwoWayMap.left_of(self, right: read R) -> read L? {
+  from self
+
+  @lefts.key_at(try @rights.position(right))
+}
+
+pub fn TwoWayMap.has_left(self, left: read L) -> Bool {
+  claim result == (@right_of(left) is not none)
+
+  @lefts.has(left)
+}
+
+pub fn TwoWayMap.has_right(self, right: read R) -> Bool {
+  claim result == (@left_of(right) is not none)
+
+  @rights.has(right)
+}
+
+// Says whether the two keys are each other's partners.
+pub fn TwoWayMap.has_pair(self, left: read L, right: read R) -> Bool {
+  // The other claims are written with has_pair, so these two tie them to the lookups.
+  claim result == (@right_of(left) == right)
+  claim result == (@left_of(right) == left)
+
+  @lefts.position(left) is some(at) and @rights.key_at(at) == right
+}
+
+// Returns a copy of the pairs. They're in the order that they were added, except that removing or
+// displacing one moves the last pair into the gap.
+pub fn TwoWayMap.pairs(self) -> List<(L, R)> {
+  claim result.size == @size()
+  claim every l: L, r: R { result.has((l, r)) == @has_pair(l, r) }
+
+  List.filled_by(@size(), at => @pair_at(at))
+}
+
+// Adds a pair, and returns the pairs that it pushed out: first the one that had its left key, and
+// then the one that had its right key. If the map already has this very pair, nothing changes.
+pub fn TwoWayMap.insert_or_displace(edit self, take left: L, take right: R) -> List<(L, R)> {
+  claim @has_pair(left, right)
+  claim every l: L, r: R {
+    if l != left and r != right { @has_pair(l, r) == (old self).has_pair(l, r) }
+  }
+
+  // No pair is lost without being handed back.
+  claim result.size <= 2
+  claim @size() + result.size == (old self).size() + Int(not (old self).has_pair(left, right))
+  claim every l: L, r: R {
+    result.has((l, r)) == ((old self).has_pair(l, r) and not @has_pair(l, r))
+  }
+
+  var displaced = List<(L, R)>()
+  if @has_pair(left, right) { return displaced }
+  if @lefts.position(left) is some(at) { displaced.push(@remove_at(at)) }
+  if @rights.position(right) is some(at) { displaced.push(@remove_at(at)) }
+  @push(left, right)
+  displaced
+}
+
+fn TwoWayMap.pair_at(self, at: Int) -> (L, R) {
+  proved require 0 <= at < @lefts.size
+
+  (@lefts.key_at(at), @rights.key_at(at))
+}
+
+fn TwoWayMap.push(edit self, take left: L, take right: R) {
+  proved require not @lefts.has(left) and not @rights.has(right)
+  claim @size() == (old self).size() + 1
+  claim every l: L, r: R {
+    @has_pair(l, r) == ((old self).has_pair(l, r) or (l, r) == (left, right))
+  }
+
+  @lefts.put(left)
+  @rights.put(right)
+}
+
+// Both sets move their last key into the gap, so that pair stays together.
+fn TwoWayMap.remove_at(edit self, at: Int) -> (L, R) {
+  proved require 0 <= at < @lefts.size
+  claim result == (old self).pair_at(at)
+  claim @size() == (old self).size() - 1
+  claim every l: L, r: R {
+    @has_pair(l, r) == ((old self).has_pair(l, r) and (l, r) != result)
+  }
+
+  pair = @pair_at(at)
+  @lefts.swap_remove(pair.0)
+  @rights.swap_remove(pair.1)
+  pair
+}

@@ -1,0 +1,55 @@
+fn sample() -> TwoWayMap<Text, Int> {
+  var codes = TwoWayMap<Text, Int>.new()
+  for code, name in ["ann", "bob", "cy"] { _ = codes.insert_or_displace(name, code + 1) }
+  codes
+}
+
+test "a new map finds nothing" {
+  codes = TwoWayMap<Text, Int>.new()
+  expect codes.is_empty() and codes.size() == 0 and codes.pairs() == []
+  expect codes.right_of("ann") is none and codes.left_of(1) is none
+}
+
+test "a pair is found from either side" {
+  codes = sample()
+  expect codes.right_of("bob") == 2 and codes.left_of(2) == "bob"
+  expect codes.has_left("bob") and codes.has_right(2) and codes.has_pair("bob", 2)
+  expect not codes.has_left("dee") and not codes.has_right(4) and not codes.has_pair("bob", 3)
+  expect codes.pairs() == [("ann", 1), ("bob", 2), ("cy", 3)]
+}
+
+test "an insertion displaces the pair that has either key" {
+  var codes = sample()
+  expect codes.insert_or_displace("ann", 7) == [("ann", 1)]
+  expect codes.insert_or_displace("dee", 2) == [("bob", 2)]
+  expect codes.left_of(1) is none and codes.right_of("bob") is none
+}
+
+test "an insertion that joins two pairs hands both back" {
+  var codes = sample()
+  expect codes.insert_or_displace("bob", 1) == [("bob", 2), ("ann", 1)]
+  expect codes.pairs() == [("cy", 3), ("bob", 1)]
+}
+
+test "a pair doesn't displace itself" {
+  var codes = sample()
+  expect codes.insert_or_displace("ann", 1) == []
+  expect codes.pairs() == sample().pairs()
+}
+
+test "the two sides are apart even when they have the same type" {
+  var next = TwoWayMap<Int, Int>.new()
+  for n in 0..3 { expect next.insert_or_displace(n, n + 1) == [] }
+  expect next.right_of(1) == 2 and next.left_of(1) == 0
+}
+
+data Seat { row: Char, number: u8 }
+type Guest = named(Text) | party(List<Text>)
+
+test "keys can be records and variants" {
+  var seating = TwoWayMap<Guest, Seat>.new()
+  seat = Seat { row: 'A', number: 4 }
+  _ = seating.insert_or_displace(:party(["ann", "bob"]), seat)
+  expect seating.insert_or_displace(:named("cy"), seat) == [(:party(["ann", "bob"]), seat)]
+  expect seating.right_of(:named("cy")) == seat
+}
