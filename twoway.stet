@@ -12,6 +12,21 @@ must only panic explicitly
 pub type TwoWayMap<L: Key + Copy + Owned, R: Key + Copy + Owned> { lefts: Set<L>, rights: Set<R> }
   claim @lefts.size == @rights.size
 
+// Two different pairs that share a key. `wanted` is one that was asked for, and `blocker` is the
+// one in its way.
+pub data Collision<L: Owned, R: Owned> { wanted: (L, R), blocker: (L, R) }
+
+// The failure of a call that would have given some key two partners. It has at least one collision.
+pub data Refused<L: Owned, R: Owned> { collisions: List<Collision<L, R>> }
+
+Collision<L: Shown + Owned, R: Shown + Owned> is Shown {
+  fn text(self) -> Text { "{@wanted} collides with {@blocker}" }
+}
+
+Refused<L: Shown + Owned, R: Shown + Owned> is Shown {
+  fn text(self) -> Text { @collisions.map(collision => "{collision}").join("; ") }
+}
+
 pub fn TwoWayMap.new() -> TwoWayMap<L, R> {
   claim result.size() == 0
   claim every l: L, r: R { not result.has_pair(l, r) }
@@ -66,6 +81,44 @@ pub fn TwoWayMap.pairs(self) -> List<(L, R)> {
   claim every l: L, r: R { result.has((l, r)) == @has_pair(l, r) }
 
   List.filled_by(@size(), at => @pair_at(at))
+}
+
+// Adds a pair, unless another pair has one of its keys. The refusal names first the pair that has
+// its left key, and then the one that has its right key. If the map already has this very pair,
+// the call succeeds and nothing changes.
+pub fn TwoWayMap.insert_or_refuse(edit self, take left: L, take right: R) fails Refused<L, R> {
+  spec before = old self
+
+  claim succeeds
+    == (before.has_pair(left, right) or not (before.has_left(left) or before.has_right(right)))
+  claim if succeeds {
+    every l: L, r: R {
+      @has_pair(l, r) == (before.has_pair(l, r) or (l, r) == (left, right))
+    }
+  } else {
+    identical(self, before)
+  }
+
+  claim if fails Refused { collisions } {
+    every l: L, r: R {
+      collisions.has(Collision { wanted: (left, right), blocker: (l, r) })
+        == (before.has_pair(l, r) and (l == left or r == right))
+    }
+  }
+
+  claim if fails Refused { collisions } { collisions.all(each => each.wanted == (left, right)) }
+
+  if @has_pair(left, right) { return }
+
+  var collisions = List<Collision<L, R>>()
+  for holder in [@lefts.position(left), @rights.position(right)] {
+    if holder is some(at) {
+      collisions.push(Collision { wanted: (left, right), blocker: @pair_at(at) })
+    }
+  }
+
+  if not collisions.is_empty() { fail Refused { collisions } }
+  @push(left, right)
 }
 
 // Adds a pair, and returns the pairs that it pushed out: first the one that had its left key, and

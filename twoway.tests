@@ -37,6 +37,32 @@ test "a pair doesn't displace itself" {
   expect codes.pairs() == sample().pairs()
 }
 
+test "an insertion that collides with nothing isn't refused" {
+  var codes = sample()
+  codes.insert_or_refuse("dee", 4)
+  codes.insert_or_refuse("ann", 1)
+  expect codes.pairs() == sample().pairs() + [("dee", 4)]
+}
+
+test "a refused insertion names the pairs in its way and changes nothing" {
+  var codes = sample()
+  expect codes.insert_or_refuse("ann", 7) fails Refused {
+    collisions: [Collision { wanted: ("ann", 7), blocker: ("ann", 1) }],
+  }
+
+  expect codes.insert_or_refuse("dee", 2) fails Refused {
+    collisions: [Collision { wanted: ("dee", 2), blocker: ("bob", 2) }],
+  }
+
+  expect codes.pairs() == sample().pairs()
+}
+
+test "a refusal can be printed" {
+  var codes = sample(), message = ""
+  codes.insert_or_refuse("bob", 1) catch refused { message = "{refused}" }
+  expect message == `("bob", 1) collides with ("bob", 2); ("bob", 1) collides with ("ann", 1)`
+}
+
 test "the two sides are apart even when they have the same type" {
   var next = TwoWayMap<Int, Int>.new()
   for n in 0..3 { expect next.insert_or_displace(n, n + 1) == [] }

@@ -5,7 +5,7 @@ import twoway { TwoWayMap }
 type Name = Int where 0 <= it < 5
 type Code = Int where 10 <= it < 15
 type Pair = (Int, Int)
-type Step = displace(Name, Code)
+type Step = displace(Name, Code) | refuse(Name, Code)
 
 fn collide(a: Pair, b: Pair) -> Bool { a != b and (a.0 == b.0 or a.1 == b.1) }
 
@@ -27,6 +27,18 @@ test "the map agrees with a list of pairs" (steps: List<Step>) {
         expect map.insert_or_displace(name, code).sorted() == in_the_way.sorted()
         model.retain(pair => not in_the_way.has(pair))
         model.push_unique((name, code))
+      }
+      :refuse(name, code) => {
+        wanted: Pair = (name, code)
+        in_the_way = model.filter(pair => collide(pair, wanted))
+        var named = List<(Pair, Pair)>()
+        map.insert_or_refuse(name, code) catch refused {
+          expect not in_the_way.is_empty()
+          named = refused.collisions.map(each => (each.wanted, each.blocker))
+        }
+
+        expect named.sorted() == in_the_way.map(pair => (wanted, pair)).sorted()
+        if in_the_way.is_empty() { model.push_unique(wanted) }
       }
     }
 
