@@ -144,6 +144,24 @@ pub fn TwoWayMap.insert_or_displace(edit self, take left: L, take right: R) -> L
   displaced
 }
 
+// Removes the pair that has this left key. Returns the key's partner, or none if it had none.
+pub fn TwoWayMap.remove_left(edit self, left: read L) -> R? {
+  claim result == (old self).right_of(left)
+  claim every l: L, r: R { @has_pair(l, r) == ((old self).has_pair(l, r) and l != left) }
+
+  @remove_at(try @lefts.position(left)).1
+}
+
+// Removes the pair that has this right key. Returns the key's partner, or none if it had none.
+pub fn TwoWayMap.remove_right(edit self, right: read R) -> L? {
+  claim result == (old self).left_of(right)
+  claim every l: L, r: R {
+    @has_pair(l, r) == ((old self).has_pair(l, r) and r != right)
+  }
+
+  @remove_at(try @rights.position(right)).0
+}
+
 fn TwoWayMap.pair_at(self, at: Int) -> (L, R) {
   proved require 0 <= at < @lefts.size
 

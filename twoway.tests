@@ -63,6 +63,14 @@ test "a refusal can be printed" {
   expect message == `("bob", 1) collides with ("bob", 2); ("bob", 1) collides with ("ann", 1)`
 }
 
+test "removing either key frees both" {
+  var codes = sample()
+  expect codes.remove_left("ann") == 1 and codes.remove_right(2) == "bob"
+  expect codes.remove_left("bob") is none and codes.remove_right(1) is none
+  codes.insert_or_refuse("bob", 1)
+  expect codes.pairs() == [("cy", 3), ("bob", 1)]
+}
+
 test "the two sides are apart even when they have the same type" {
   var next = TwoWayMap<Int, Int>.new()
   for n in 0..3 { expect next.insert_or_displace(n, n + 1) == [] }

@@ -5,7 +5,7 @@ import twoway { TwoWayMap }
 type Name = Int where 0 <= it < 5
 type Code = Int where 10 <= it < 15
 type Pair = (Int, Int)
-type Step = displace(Name, Code) | refuse(Name, Code)
+type Step = displace(Name, Code) | refuse(Name, Code) | remove_name(Name) | remove_code(Code)
 
 fn collide(a: Pair, b: Pair) -> Bool { a != b and (a.0 == b.0 or a.1 == b.1) }
 
@@ -39,6 +39,14 @@ test "the map agrees with a list of pairs" (steps: List<Step>) {
 
         expect named.sorted() == in_the_way.map(pair => (wanted, pair)).sorted()
         if in_the_way.is_empty() { model.push_unique(wanted) }
+      }
+      :remove_name(name) => {
+        expect map.remove_left(name) == model.first_where(pair => pair.0 == name)?.1
+        model.retain(pair => pair.0 != name)
+      }
+      :remove_code(code) => {
+        expect map.remove_right(code) == model.first_where(pair => pair.1 == code)?.0
+        model.retain(pair => pair.1 != code)
       }
     }
 
