@@ -12,6 +12,18 @@ must only panic explicitly
 pub type TwoWayMap<L: Key + Copy + Owned, R: Key + Copy + Owned> { lefts: Set<L>, rights: Set<R> }
   claim @lefts.size == @rights.size
 
+// Maps are equal if they have the same pairs, in any order. Comparing the fields wouldn't do, since
+// two sets are equal however their keys are lined up.
+TwoWayMap<L, R> is Equal {
+  fn equals(self, other: Self) -> Bool {
+    @size() == other.size() and @iter().all(((left, right)) => other.has_pair(left, right))
+  }
+}
+
+TwoWayMap<L: Key + Copy + Owned + Shown, R: Key + Copy + Owned + Shown> is Shown {
+  fn text(self) -> Text { "TwoWayMap {@pairs()}" }
+}
+
 // Two different pairs that share a key. `wanted` is one that was asked for, and `blocker` is the
 // one in its way.
 pub data Collision<L: Owned, R: Owned> { wanted: (L, R), blocker: (L, R) }
@@ -81,6 +93,19 @@ pub fn TwoWayMap.pairs(self) -> List<(L, R)> {
   claim every l: L, r: R { result.has((l, r)) == @has_pair(l, r) }
 
   List.filled_by(@size(), at => @pair_at(at))
+}
+
+// Visits the pairs in that same order without copying them, as in `for (l, r) in map.iter()`.
+pub fn TwoWayMap.iter(self) -> Pairs<L, R> { Pairs { map: self, at: 0 } }
+
+pub type Pairs<L: Key + Copy + Owned, R: Key + Copy + Owned> { map: read TwoWayMap<L, R>, at: Size }
+
+pub Pairs<L, R> is Iterator {
+  fn next(edit self) -> (read L, read R)? {
+    if @at >= @map.size() { return none }
+    @at += 1
+    (@map.lefts.key_at(@at - 1), @map.rights.key_at(@at - 1))
+  }
 }
 
 // Adds a pair, unless another pair has one of its keys. The refusal names first the pair that has

@@ -71,6 +71,29 @@ test "removing either key frees both" {
   expect codes.pairs() == [("cy", 3), ("bob", 1)]
 }
 
+test "a loop visits each pair, and a map can be printed" {
+  var seen = ""
+  codes = sample()
+  for (name, code) in codes.iter() { seen.add("{name}={code} ") }
+  expect seen == "ann=1 bob=2 cy=3 "
+  expect "{codes}" == `TwoWayMap [("ann", 1), ("bob", 2), ("cy", 3)]`
+}
+
+test "equality ignores the order of the pairs" {
+  var codes = sample()
+  _ = codes.remove_left("ann")
+  expect codes != sample() and sample() != codes
+  codes.insert_or_refuse("ann", 1)
+  expect codes == sample() and codes.pairs() != sample().pairs()
+}
+
+test "maps that pair the same keys differently aren't equal" {
+  var codes = sample()
+  _ = codes.insert_or_displace("ann", 2)
+  codes.insert_or_refuse("bob", 1)
+  expect codes != sample()
+}
+
 test "the two sides are apart even when they have the same type" {
   var next = TwoWayMap<Int, Int>.new()
   for n in 0..3 { expect next.insert_or_displace(n, n + 1) == [] }

@@ -11,6 +11,7 @@ fn collide(a: Pair, b: Pair) -> Bool { a != b and (a.0 == b.0 or a.1 == b.1) }
 
 fn expect_same(map: TwoWayMap<Int, Int>, model: [Pair]) {
   expect map.pairs().sorted() == model.sorted()
+  expect map.iter().map(((left, right)) => (Int(left), Int(right))) == map.pairs()
   expect map.size() == model.size and map.is_empty() == model.is_empty()
   for key in 0..25 {
     expect map.right_of(key) == model.first_where(pair => pair.0 == key)?.1
@@ -21,6 +22,8 @@ fn expect_same(map: TwoWayMap<Int, Int>, model: [Pair]) {
 test "the map agrees with a list of pairs" (steps: List<Step>) {
   var map = TwoWayMap<Int, Int>.new(), model = List<Pair>()
   for step in steps {
+    earlier_map = map
+    earlier_model = model.sorted()
     match step {
       :displace(name, code) => {
         in_the_way = model.filter(pair => collide(pair, (name, code)))
@@ -51,5 +54,6 @@ test "the map agrees with a list of pairs" (steps: List<Step>) {
     }
 
     expect_same(map, model)
+    expect (map == earlier_map) == (model.sorted() == earlier_model)
   }
 }
