@@ -187,6 +187,15 @@ pub fn TwoWayMap.remove_right(edit self, right: read R) -> L? {
   @remove_at(try @rights.position(right)).0
 }
 
+// Returns the map with its sides exchanged. That takes constant time if the original isn't used
+// afterward. Otherwise it's copied, and the two are independent.
+pub fn TwoWayMap.inverse(take self) -> TwoWayMap<R, L> {
+  claim result.size() == @size()
+  claim every l: L, r: R { result.has_pair(r, l) == @has_pair(l, r) }
+
+  TwoWayMap { lefts: take @rights, rights: take @lefts }
+}
+
 fn TwoWayMap.pair_at(self, at: Int) -> (L, R) {
   proved require 0 <= at < @lefts.size
 

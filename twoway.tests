@@ -94,6 +94,14 @@ test "maps that pair the same keys differently aren't equal" {
   expect codes != sample()
 }
 
+test "the inverse has each pair turned around, and is a map of its own" {
+  codes = sample()
+  var names = codes.inverse()
+  expect names.pairs() == [(1, "ann"), (2, "bob"), (3, "cy")]
+  expect names.remove_left(1) == "ann"
+  expect codes == sample()
+}
+
 test "the two sides are apart even when they have the same type" {
   var next = TwoWayMap<Int, Int>.new()
   for n in 0..3 { expect next.insert_or_displace(n, n + 1) == [] }

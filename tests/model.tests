@@ -54,6 +54,7 @@ test "the map agrees with a list of pairs" (steps: List<Step>) {
     }
 
     expect_same(map, model)
+    expect_same(map.inverse(), model.map(((name, code)) => (code, name)))
     expect (map == earlier_map) == (model.sorted() == earlier_model)
   }
 }
