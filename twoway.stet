@@ -5,6 +5,8 @@
 
 pub module
 
+part composition
+
 must only panic explicitly
 
 // The keys at the same position in the two sets are partners. So each key is stored once, and there
