@@ -5,7 +5,7 @@
 
 pub module
 
-part composition
+part batch, composition
 
 must only panic explicitly
 

@@ -1,11 +1,17 @@
 // Compares the package with a plain list of pairs, which is searched from the start.
-import twoway { TwoWayMap }
+import twoway { Change, TwoWayMap }
 
 // With so few keys, random steps often collide.
 type Name = Int where 0 <= it < 5
 type Code = Int where 10 <= it < 15
 type Pair = (Int, Int)
-type Step = displace(Name, Code) | refuse(Name, Code) | remove_name(Name) | remove_code(Code)
+
+type Step =
+  | displace(Name, Code)
+  | refuse(Name, Code)
+  | remove_name(Name)
+  | remove_code(Code)
+  | batch(List<Change<Name, Code>>)
 
 fn collide(a: Pair, b: Pair) -> Bool { a != b and (a.0 == b.0 or a.1 == b.1) }
 
@@ -16,6 +22,81 @@ fn expect_same(map: TwoWayMap<Int, Int>, model: [Pair]) {
   for key in 0..25 {
     expect map.right_of(key) == model.first_where(pair => pair.0 == key)?.1
     expect map.left_of(key) == model.first_where(pair => pair.1 == key)?.0
+  }
+}
+
+fn widened(change: Change<Name, Code>) -> Change<Int, Int> {
+  match change {
+    :reassign_left(name, code) => :reassign_left(name, code)
+    :reassign_right(code, name) => :reassign_right(code, name)
+    :remove_left(name) => :remove_left(name)
+    :remove_right(code) => :remove_right(code)
+  }
+}
+
+fn final_state(model: [Pair], changes: [Change<Int, Int>]) -> List<Pair> {
+  var kept = copy model, added = List<Pair>()
+  for change in changes {
+    match change {
+      :reassign_left(name, code) => {
+        kept.retain(pair => pair.0 != name)
+        added.push_unique((name, code))
+      }
+      :reassign_right(code, name) => {
+        kept.retain(pair => pair.1 != code)
+        added.push_unique((name, code))
+      }
+      :remove_left(name) => kept.retain(pair => pair.0 != name)
+      :remove_right(code) => kept.retain(pair => pair.1 != code)
+    }
+  }
+
+  kept + added
+}
+
+// Applies a batch, checks its answer, and returns the pairs that the map should now have.
+fn expect_batch(
+  edit map: TwoWayMap<Int, Int>,
+  model: [Pair],
+  changes: [Change<Int, Int>],
+) -> List<Pair> {
+  final = final_state(model, changes)
+  colliding = final.filter(a => final.any(b => collide(a, b)))
+  gone = map.apply(changes) catch refused {
+    var named = List<Pair>()
+    for each in refused.collisions {
+      expect collide(each.wanted, each.blocker) and refused.collisions.count(c => c == each) == 1
+      named.push_unique(each.wanted)
+      named.push_unique(each.blocker)
+    }
+
+    expect not colliding.is_empty() and named.sorted() == colliding.sorted()
+    return copy model
+  }
+
+  expect colliding == [] and gone.sorted() == model.filter(pair => not final.has(pair)).sorted()
+  final
+}
+
+// Three keys on a side allow 24 changes, so this tries 13,824 batches on each size of map.
+test "every batch of three changes to a small map agrees with the list" {
+  var all = List<Change<Int, Int>>()
+  for a in 0..3 {
+    all += [:remove_left(a), :remove_right(a)]
+    for b in 0..3 { all += [:reassign_left(a, b), :reassign_right(a, b)] }
+  }
+
+  model = List<Pair>.filled_by(each(0..=3), n => (n, (n + 1) % 3))
+  var start = TwoWayMap<Int, Int>.new()
+  for (name, code) in model { start.insert_or_refuse(name, code) }
+  for a in all {
+    for b in all {
+      for c in all {
+        var map = copy start
+        expected = expect_batch(edit map, model, [a, b, c])
+        expect map.pairs().sorted() == expected.sorted()
+      }
+    }
   }
 }
 
@@ -51,6 +132,8 @@ test "the map agrees with a list of pairs" (steps: List<Step>) {
         expect map.remove_right(code) == model.first_where(pair => pair.1 == code)?.0
         model.retain(pair => pair.1 != code)
       }
+      :batch(changes) =>
+        model = expect_batch(edit map, model, changes.map(change => widened(change)))
     }
 
     expect_same(map, model)

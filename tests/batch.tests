@@ -1,0 +1,64 @@
+import twoway { Change, Collision, TwoWayMap }
+
+fn sample() -> TwoWayMap<Text, Int> {
+  var codes = TwoWayMap<Text, Int>.new()
+  for code, name in ["ann", "bob", "cy"] { _ = codes.insert_or_displace(name, code + 1) }
+  codes
+}
+
+// Returns what the refusal says, having checked that the batch changed nothing, not even the order.
+fn refusal(changes: [Change<Text, Int>]) -> Text {
+  var codes = sample()
+  _ = codes.apply(changes) catch refused {
+    expect codes.pairs() == sample().pairs()
+    return "{refused}"
+  }
+
+  "accepted"
+}
+
+test "two keys trade partners" {
+  var codes = sample()
+  expect codes.apply([:reassign_left("ann", 2), :reassign_left("bob", 1)])
+    == [("ann", 1), ("bob", 2)]
+  expect codes.pairs().sorted() == [("ann", 2), ("bob", 1), ("cy", 3)]
+}
+
+test "three right keys pass their partners around" {
+  var codes = sample()
+  _ = codes.apply([:reassign_right(1, "bob"), :reassign_right(2, "cy"), :reassign_right(3, "ann")])
+  expect codes.pairs().sorted() == [("ann", 3), ("bob", 1), ("cy", 2)]
+}
+
+test "a removal frees a key for another change, wherever it comes in the batch" {
+  var codes = sample()
+  expect codes.apply([:reassign_left("ann", 2), :remove_right(2)]) == [("ann", 1), ("bob", 2)]
+  expect codes.pairs().sorted() == [("ann", 2), ("cy", 3)]
+}
+
+test "a batch that asks for what's already so changes nothing" {
+  var codes = sample()
+  expect codes.apply([]) == []
+  expect codes.apply([:reassign_left("ann", 1), :reassign_right(1, "ann"), :remove_left("dee")])
+    == []
+  expect codes.pairs() == sample().pairs()
+}
+
+test "a batch can't take the partner of a key that it doesn't mention" {
+  expect refusal([:reassign_left("dee", 4), :reassign_left("ann", 2)])
+    == `("ann", 2) collides with ("bob", 2)`
+  expect refusal([:remove_left("cy"), :reassign_right(9, "bob")])
+    == `("bob", 9) collides with ("bob", 2)`
+}
+
+test "a batch's own pairs can collide, and each collision is named once" {
+  expect refusal([:reassign_left("ann", 7), :reassign_left("bob", 7), :reassign_left("bob", 7)])
+    == `("bob", 7) collides with ("ann", 7)`
+  expect refusal([:reassign_left("ann", 7), :reassign_left("ann", 8)])
+    == `("ann", 8) collides with ("ann", 7)`
+}
+
+test "a pair that's leaving isn't blamed" {
+  expect refusal([:reassign_left("ann", 2), :reassign_left("bob", 3)])
+    == `("bob", 3) collides with ("cy", 3)`
+}
