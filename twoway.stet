@@ -48,6 +48,32 @@ pub fn TwoWayMap.new() -> TwoWayMap<L, R> {
   TwoWayMap { lefts: Set(), rights: Set() }
 }
 
+// Builds a map as one batch, so a refusal names all of the pairs that collide. A pair that's
+// repeated counts once.
+pub fn TwoWayMap.of_pairs(pairs: [(L, R)]) -> TwoWayMap<L, R> fails Refused<L, R> {
+  claim if succeeds {
+    every l: L, r: R { result.has_pair(l, r) == pairs.has((l, r)) }
+  }
+
+  claim if fails Refused { collisions } {
+    not collisions.is_empty() and every each in collisions {
+      collide(each.wanted, each.blocker) and pairs.has(each.wanted) and pairs.has(each.blocker)
+    }
+  }
+
+  claim if fails Refused { collisions } {
+    every a in pairs {
+      every b in pairs {
+        if collide(a, b) { is_named(collisions, a) }
+      }
+    }
+  }
+
+  var map = TwoWayMap<L, R>.new()
+  _ = map.apply(pairs.map(((left, right)) => Change<L, R>.reassign_left(left, right)))
+  map
+}
+
 // Returns the number of pairs.
 pub fn TwoWayMap.size(self) -> Size { @lefts.size }
 

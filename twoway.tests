@@ -1,13 +1,22 @@
-fn sample() -> TwoWayMap<Text, Int> {
-  var codes = TwoWayMap<Text, Int>.new()
-  for code, name in ["ann", "bob", "cy"] { _ = codes.insert_or_displace(name, code + 1) }
-  codes
-}
+fn sample() -> TwoWayMap<Text, Int> { TwoWayMap.of_pairs([("ann", 1), ("bob", 2), ("cy", 3)]) }
 
 test "a new map finds nothing" {
   codes = TwoWayMap<Text, Int>.new()
   expect codes.is_empty() and codes.size() == 0 and codes.pairs() == []
   expect codes.right_of("ann") is none and codes.left_of(1) is none
+}
+
+test "a map built from a list has each pair once, in order" {
+  expect TwoWayMap.of_pairs([(2, 20), (1, 10), (2, 20)]).pairs() == [(2, 20), (1, 10)]
+}
+
+test "a list that isn't one-to-one is refused, with all of its collisions" {
+  expect TwoWayMap.of_pairs([(1, 10), (1, 11), (2, 20), (3, 20), (4, 40)]) fails Refused {
+    collisions: [
+      Collision { wanted: (1, 11), blocker: (1, 10) },
+      Collision { wanted: (3, 20), blocker: (2, 20) },
+    ],
+  }
 }
 
 test "a pair is found from either side" {

@@ -1,10 +1,6 @@
-import twoway { Change, Collision, TwoWayMap }
+import twoway { Change, TwoWayMap }
 
-fn sample() -> TwoWayMap<Text, Int> {
-  var codes = TwoWayMap<Text, Int>.new()
-  for code, name in ["ann", "bob", "cy"] { _ = codes.insert_or_displace(name, code + 1) }
-  codes
-}
+fn sample() -> TwoWayMap<Text, Int> { TwoWayMap.of_pairs([("ann", 1), ("bob", 2), ("cy", 3)]) }
 
 // Returns what the refusal says, having checked that the batch changed nothing, not even the order.
 fn refusal(changes: [Change<Text, Int>]) -> Text {
