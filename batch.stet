@@ -206,6 +206,10 @@ fn TwoWayMap.exchange(edit self, wanted: Set<(L, R)>, leaving: Set<(L, R)>) {
           or (wanted.has((l, r)) and not _rest.has((l, r))))
     }
 
+    // A pair that had either key would collide with this one, and both are in the final state.
+    prove before.would_have(wanted, leaving, (left, right))
+    prove if @right_of(left) is some(r) { before.would_have(wanted, leaving, (left, r)) }
+    prove if @left_of(right) is some(l) { before.would_have(wanted, leaving, (l, right)) }
     if not @has_pair(left, right) { @push(left, right) }
   }
 }
