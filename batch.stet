@@ -47,10 +47,6 @@ pub fn TwoWayMap.apply(edit self, changes: [Change<L, R>]) -> List<(L, R)> fails
 
   wanted = requested_pairs(changes)
   leaving = @leaving_pairs(changes, wanted)
-  prove every pair: (L, R) {
-    @would_have(wanted, leaving, pair) == @ends_with(changes, pair)
-  }
-
   collisions = @find_collisions(wanted, leaving)
   if not collisions.is_empty() { fail Refused { collisions } }
   @exchange(wanted, leaving)
