@@ -18,7 +18,12 @@ pub type TwoWayMap<L: Key + Copy + Owned, R: Key + Copy + Owned> { lefts: Set<L>
 // two sets are equal however their keys are lined up.
 TwoWayMap<L, R> is Equal {
   fn equals(self, other: Self) -> Bool {
-    @size() == other.size() and @iter().all(((left, right)) => other.has_pair(left, right))
+    if @size() != other.size() { return false }
+    for at in 0..@size() {
+      if not other.has_pair(@lefts.key_at(at), @rights.key_at(at)) { return false }
+    }
+
+    true
   }
 }
 
