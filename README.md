@@ -1,2 +1,87 @@
 # twoway
-A one-to-one map that can be searched from either side, for programs that pair names with codes.
+A one-to-one map that can be searched from either side, for programs that pair names with codes. It
+holds `(left, right)` pairs, and no two of them share a left key or a right key. Each side can be of
+any type that can be a Map's key and doesn't borrow, so use Text and not Str. A Text key can still
+be looked up by a Str.
+
+Add it to a Stet program with `stet add PATH/TO/THIS/FOLDER local/twoway`, and then:
+
+```stet
+import local/twoway { TwoWayMap }
+
+fn main() {
+  var codes = TwoWayMap<Text, Int>.of_pairs([("ann", 1), ("bob", 2)])
+  if codes.left_of(2) is some(name) { Console.print(name) }  // bob
+
+  // This prints ("cy", 1) collides with ("ann", 1)
+  codes.insert_or_refuse("cy", 1) catch refused { Console.print("{refused}") }
+
+  // Two keys trade partners.
+  _ = codes.apply([:reassign_left("ann", 2), :reassign_left("bob", 1)])
+
+  displaced = codes.insert_or_displace("ann", 1)
+  Console.print("{displaced}")  // [("ann", 2), ("bob", 1)]
+}
+```
+
+[demo/main.stet](demo/main.stet) is a longer program, which also inverts and composes.
+
+## Calls
+| Call | What it does |
+|-|-|
+| `TwoWayMap<L, R>.new()` | Makes an empty map. |
+| `TwoWayMap.of_pairs(pairs)` | Makes a map, or fails with `Refused` if any of the pairs collide. |
+| `right_of(left)`, `left_of(right)` | Return a key's partner, or none. |
+| `has_left(left)`, `has_right(right)`, `has_pair(left, right)` | Say whether the map has it. |
+| `insert_or_refuse(left, right)` | Adds a pair, or fails with `Refused` if another has one of its keys. |
+| `insert_or_displace(left, right)` | Adds a pair, and returns the pairs that were in its way: at most two, with the left key's first. |
+| `remove_left(left)`, `remove_right(right)` | Remove a key's pair, and return its partner, or none. |
+| `apply(changes)` | Makes a batch of changes at once, and returns the pairs that the map no longer has. Or it fails with `Refused`. |
+| `inverse()` | Returns a map with the sides exchanged. |
+| `compose(second)` | Joins each `(a, b)` with the second map's `(b, c)`. The result has a `map` of the `(a, c)` pairs, and each map's leftover pairs in `unmatched_first` and `unmatched_second`. |
+| `size()`, `is_empty()`, `pairs()`, `iter()` | Count the pairs, copy them to a List, or loop over them. |
+
+- A pair never collides with itself, so asking for one twice, or for one that's there, does no harm.
+- Pairs are listed in the order that they were added, except that when one leaves, the last moves
+  into its place. `==` ignores the order. A map can be printed if its keys can.
+- Lookups, insertions and removals take constant time on average, and a batch takes time in
+  proportion to its own size. `inverse()` copies the map only if you go on using the original.
+
+## Batches
+| Change | What it asks for |
+|-|-|
+| `:reassign_left(left, right)` | `left` gives up any partner that it has, and gets `right`. |
+| `:reassign_right(right, left)` | `right` gives up any partner that it has, and gets `left`. |
+| `:remove_left(left)`, `:remove_right(right)` | The key gives up any partner that it has. |
+
+Each change is about the key that it names first. The *final state* is the pairs that nobody gave
+up, along with the new ones, and the batch is accepted if that's one-to-one. So the order of the
+changes never decides that, and a removal doesn't cancel a reassignment in the same batch. To take a
+partner from a key that isn't being reassigned, remove that pair too:
+`[:reassign_left("ann", 2), :remove_right(2)]`.
+
+## Refusals
+`Refused` has a list of `collisions`. Each has the `wanted` pair, and the `blocker` that shares a key
+with it. The blocker is a pair that stays in the map, or else the batch's first to ask for that key.
+
+A Stet function can't pass on both a `Refused<Text, Int>` and a `Refused<Int, Text>`. If yours uses
+maps of different types, catch one of the refusals and convert it, as the demo does.
+
+## What's proved
+- Looking up a key and then its partner returns the original key, from either side.
+- A displacing insertion adds its pair, and hands back exactly the pairs that it removed. Those are
+  at most two, and each had one of its keys.
+- A refusing insertion fails exactly when another pair has one of its keys. It then names those
+  pairs and changes nothing. Otherwise it adds its pair, and leaves the rest alone.
+- A batch is accepted exactly when its final state is one-to-one. The map is then that state, and
+  the result has exactly the pairs that left. Two keys can always trade partners.
+- A refused batch changes nothing. It names every pair of its final state that collides, and no other.
+- `of_pairs` gives just the pairs that were listed, or names just those that collide.
+- A removal takes out that key's pair and no other.
+- The inverse has the same pairs turned around, and inverting twice gives the original.
+- A composition has exactly the pairs that join, and lists exactly the pairs of each map that don't.
+
+The code is the same for all key types, but the proofs are checked for Text and Int keys, and are
+about calls that return. Other key types, `==`, `iter()`, printing, the order of any list, and that
+nothing is listed twice are only tested, mostly against a plain list of pairs. test/large.stet runs
+the map on a million pairs and prints its times.
