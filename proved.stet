@@ -1,5 +1,6 @@
 // Laws about several calls. This file is only here for its proofs, and users can't import it.
-import ./twoway { Change, TwoWayMap }
+import cost
+import ./twoway { Change, Composition, Pairs, TwoWayMap }
 
 pub proof fn lookups_round_trip(map: TwoWayMap<Text, Int>, name: Text, code: Int) {
   claim if map.right_of(name) is some(partner) { map.left_of(partner) == name }
@@ -35,4 +36,77 @@ pub fn a_bystander_keeps_its_partner(
   claim map.right_of(name) == code and map.left_of(code) == name
 
   _ = map.apply(changes)
+}
+
+// What the calls cost. A step is about one turn of a loop, or 16 bytes copied or compared, so the
+// keys here are Ints, which all cost the same. The numbers leave room for fair changes. What
+// matters is the sizes that each limit leaves out.
+
+pub type Numbers = TwoWayMap<Int, Int>
+
+pub fn lookups_take_constant_time(map: Numbers, left: Int, right: Int) -> [Bool; 7] {
+  claim cost.steps() <= 20
+
+  [
+    map.right_of(left) == right,
+    map.left_of(right) == left,
+    map.has_left(left),
+    map.has_right(right),
+    map.has_pair(left, right),
+    map.is_empty(),
+    map.size() == 1,
+  ]
+}
+
+pub fn edits_take_constant_time(edit map: Numbers, keys: [Int; 6]) {
+  claim cost.steps() <= 100
+
+  _ = map.remove_left(keys[0])
+  _ = map.remove_right(keys[1])
+  _ = map.insert_or_displace(keys[2], keys[3])
+  map.insert_or_refuse(keys[4], keys[5])
+}
+
+// This holds whether the batch is accepted or refused.
+pub fn a_batch_costs_its_own_size(
+  edit map: Numbers,
+  changes: [Change<Int, Int>],
+) -> List<(Int, Int)> {
+  claim cost.steps() <= 100 * changes.size + 20
+
+  map.apply(changes)
+}
+
+pub fn inverting_copies_nothing(take map: Numbers) -> Numbers {
+  claim cost.steps() <= 20
+
+  map.inverse()
+}
+
+pub fn building_is_linear(pairs: [(Int, Int)]) -> Numbers {
+  claim cost.steps() <= 100 * pairs.size + 20
+
+  Numbers.of_pairs(pairs)
+}
+
+pub fn composing_is_linear(first: Numbers, second: Numbers) -> Composition<Int, Int, Int> {
+  claim cost.steps() <= 20 * (first.size() + second.size()) + 20
+
+  first.compose(second)
+}
+
+pub fn listing_and_comparing_are_linear(map: Numbers, other: Numbers) -> (List<(Int, Int)>, Bool) {
+  claim cost.steps() <= 20 * map.size() + 20
+
+  (map.pairs(), map == other)
+}
+
+pub fn a_loop_starts_and_advances_in_constant_time(
+  map: Numbers,
+  edit rest: Pairs<Int, Int>,
+) -> Bool {
+  claim cost.steps() <= 20
+
+  var all = map.iter()
+  all.next() == rest.next()
 }

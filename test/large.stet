@@ -12,6 +12,20 @@ fn timed<E>(step: Str, is_right: fn() -> Bool fails E) fails E | Wrong {
   Console.print("{step}: {(Clock.monotonic() - start).ms()} ms")
 }
 
+// Runs a step for each key. A million quick calls take about a second, and a million that each
+// copied the map would take hours, so this gives up far from either.
+fn timed_for_each<E>(step: Str, is_right: fn(Int) -> Bool fails E) fails E | Wrong {
+  deadline = Clock.monotonic() + 60s
+  timed(step, () => {
+    for n in 0..count {
+      if not is_right(n) { return false }
+      if Clock.monotonic() > deadline { fail Wrong { step: "{step} is too slow" } }
+    }
+
+    true
+  })
+}
+
 fn main() {
   names = List<Text>.filled_by(count, n => "name {n}")
   var codes = TwoWayMap<Text, Int>.new()
@@ -46,6 +60,23 @@ fn main() {
     }
 
     codes.iter().all(((name, code)) => names[code] == name)
+  })
+
+  timed_for_each("an empty batch", _ => codes.apply([]) == [])
+
+  timed_for_each("refuse a batch of one change", n => {
+    _ = codes.apply([:reassign_left(names[n], (n + 1) % count)]) catch refused {
+      return refused.collisions.size == 1
+    }
+
+    false
+  })
+
+  timed_for_each("each kind of change, in a batch of its own", n => {
+    codes.apply([:reassign_left(names[n], -1)]) == [(names[n], n)]
+      and codes.apply([:remove_right(-1)]) == [(names[n], -1)]
+      and codes.apply([:reassign_right(n, names[n])]) == []
+      and codes.apply([:remove_left("nobody")]) == []
   })
 
   timed("compose with the inverse", () => codes.compose(codes.inverse()).map.size() == count)
