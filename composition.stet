@@ -58,7 +58,3 @@ pub fn TwoWayMap.compose<L, R, Far: Key + Copy + Owned>(
   unmatched_second.retain(pair => not @has_right(pair.0))
   Composition { map, unmatched_first, unmatched_second }
 }
-
-spec fn TwoWayMap.is_among_first(self, count: Int, left: L) -> Bool {
-  @lefts.position(left) is some(at) and at < count
-}

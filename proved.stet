@@ -11,6 +11,24 @@ pub proof fn inverting_twice_changes_nothing(map: TwoWayMap<Text, Int>) {
   claim identical(map.inverse().inverse(), map)
 }
 
+pub proof fn equal_maps_give_the_same_answers(
+  a: TwoWayMap<Text, Int>,
+  b: TwoWayMap<Text, Int>,
+  name: Text,
+  code: Int,
+) {
+  claim if a == b {
+    a.right_of(name) == b.right_of(name) and a.left_of(code) == b.left_of(code)
+  }
+
+  claim a == a
+
+  prove if a.right_of(name) is some(partner) { a.has_pair(name, partner) }
+  prove if b.right_of(name) is some(partner) { b.has_pair(name, partner) }
+  prove if a.left_of(code) is some(partner) { a.has_pair(partner, code) }
+  prove if b.left_of(code) is some(partner) { b.has_pair(partner, code) }
+}
+
 // These two don't use the definitions that `apply` is claimed by, so they'd catch a slip in those.
 
 pub fn two_keys_can_always_trade(edit map: TwoWayMap<Text, Int>, a: (Text, Int), b: (Text, Int)) {

@@ -5,7 +5,7 @@
 
 pub module
 
-part batch, composition
+part batch, composition, proofs/twoway
 
 must only panic explicitly
 
@@ -18,8 +18,17 @@ pub type TwoWayMap<L: Key + Copy + Owned, R: Key + Copy + Owned> { lefts: Set<L>
 // two sets are equal however their keys are lined up.
 TwoWayMap<L, R> is Equal {
   fn equals(self, other: Self) -> Bool {
+    claim result == every l: L, r: R { @has_pair(l, r) == other.has_pair(l, r) }
+
+    proof compare_sizes(self, other)
+    proof compare_sizes(other, self)
     if @size() != other.size() { return false }
     for at in 0..@size() {
+      invariant every l: L, r: R {
+        if @is_among_first(at, l) and @has_pair(l, r) { other.has_pair(l, r) }
+      }
+
+      prove @has_pair(@lefts.key_at(at), @rights.key_at(at))
       if not other.has_pair(@lefts.key_at(at), @rights.key_at(at)) { return false }
     }
 
@@ -82,7 +91,11 @@ pub fn TwoWayMap.of_pairs(pairs: [(L, R)]) -> TwoWayMap<L, R> fails Refused<L, R
 // Returns the number of pairs.
 pub fn TwoWayMap.size(self) -> Size { @lefts.size }
 
-pub fn TwoWayMap.is_empty(self) -> Bool { @lefts.is_empty() }
+pub fn TwoWayMap.is_empty(self) -> Bool {
+  claim result == (@size() == 0)
+
+  @lefts.is_empty()
+}
 
 // Returns the partner of a left key, or none if no pair has that key.
 pub fn TwoWayMap.right_of(self, left: read L) -> read R? {
@@ -124,6 +137,7 @@ pub fn TwoWayMap.has_pair(self, left: read L, right: read R) -> Bool {
 pub fn TwoWayMap.pairs(self) -> List<(L, R)> {
   claim result.size == @size()
   claim every l: L, r: R { result.has((l, r)) == @has_pair(l, r) }
+  claim result.all_distinct(pair => pair)
 
   List.filled_by(@size(), at => @pair_at(at))
 }
