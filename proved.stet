@@ -29,6 +29,19 @@ pub proof fn equal_maps_give_the_same_answers(
   prove if b.left_of(code) is some(partner) { b.has_pair(partner, code) }
 }
 
+pub fn a_loop_visits_each_pair_once(map: TwoWayMap<Text, Int>) -> List<(Text, Int)> {
+  claim result == map.pairs()
+
+  var visited = List<(Text, Int)>()
+  for (name, code) in map.iter() {
+    invariant visited + _rest.remaining() == map.pairs()
+
+    visited.push((name, code))
+  }
+
+  visited
+}
+
 // These two don't use the definitions that `apply` is claimed by, so they'd catch a slip in those.
 
 pub fn two_keys_can_always_trade(edit map: TwoWayMap<Text, Int>, a: (Text, Int), b: (Text, Int)) {

@@ -138,17 +138,32 @@ pub fn TwoWayMap.pairs(self) -> List<(L, R)> {
   claim result.size == @size()
   claim every l: L, r: R { result.has((l, r)) == @has_pair(l, r) }
   claim result.all_distinct(pair => pair)
+  claim every at in 0..@size() { result[at] == @pair_at(at) }
 
   List.filled_by(@size(), at => @pair_at(at))
 }
 
 // Visits the pairs in that same order without copying them, as in `for (l, r) in map.iter()`.
-pub fn TwoWayMap.iter(self) -> Pairs<L, R> { Pairs { map: self, at: 0 } }
+pub fn TwoWayMap.iter(self) -> Pairs<L, R> {
+  claim result.remaining() == @pairs()
+
+  Pairs { map: self, at: 0 }
+}
 
 pub type Pairs<L: Key + Copy + Owned, R: Key + Copy + Owned> { map: read TwoWayMap<L, R>, at: Size }
+  claim @at <= @map.size()
+
+// The pairs that the loop hasn't visited yet, for use in claims.
+pub spec fn Pairs.remaining(self) -> [(L, R)] { @map.pairs()[@at..] }
 
 pub Pairs<L, R> is Iterator {
   fn next(edit self) -> (read L, read R)? {
+    claim if result is some((left, right)) {
+      (old self).remaining() == [(left, right)] + @remaining()
+    } else {
+      (old self).remaining() == [] and @remaining() == []
+    }
+
     if @at >= @map.size() { return none }
     @at += 1
     (@map.lefts.key_at(@at - 1), @map.rights.key_at(@at - 1))

@@ -28,3 +28,12 @@ test "maps that differ in their first, middle or last pair aren't equal" {
     expect map == other and other == map
   }
 }
+
+test "a loop and a printout have every pair, in order" {
+  pairs = seated(each(sizes()))
+  map = TwoWayMap.of_pairs(pairs)
+  var visited = List<(List<Text>, Seat)>()
+  for (left, right) in map.iter() { visited.push((left, right)) }
+  expect visited == pairs and map.pairs() == pairs
+  expect "{map}" == "TwoWayMap {pairs}"
+}
