@@ -28,6 +28,8 @@ pub fn TwoWayMap.apply(edit self, changes: [Change<L, R>]) -> List<(L, R)> fails
     }
   }
 
+  claim if succeeds { result.all_distinct(pair => pair) }
+
   // A batch is only refused for a real collision in its final state.
   claim if fails Refused { collisions } {
     not collisions.is_empty() and every each in collisions {
@@ -43,6 +45,12 @@ pub fn TwoWayMap.apply(edit self, changes: [Change<L, R>]) -> List<(L, R)> fails
         is_named(collisions, a)
       }
     }
+  }
+
+  // No collision is named twice, and a pair that the map already has is never the one at fault.
+  claim if fails Refused { collisions } {
+    names_each_once(collisions)
+      and every each in collisions { not before.has_pair(each.wanted.0, each.wanted.1) }
   }
 
   wanted = requested_pairs(changes)
@@ -107,6 +115,9 @@ fn TwoWayMap.find_collisions(
   wanted: Set<(L, R)>,
   leaving: Set<(L, R)>,
 ) -> List<Collision<L, R>> {
+  proved require every pair in leaving { not wanted.has(pair) }
+  claim names_each_once(result)
+  claim every each in result { not @has_pair(each.wanted.0, each.wanted.1) }
   claim every each in result {
     collide(each.wanted, each.blocker)
       and wanted.has(each.wanted)
@@ -135,6 +146,11 @@ fn TwoWayMap.find_collisions(
       collide(each.wanted, each.blocker)
         and wanted.has(each.wanted)
         and @would_have(wanted, leaving, each.blocker)
+    }
+
+    invariant names_each_once(collisions)
+    invariant every each in collisions {
+      not _rest.has(each.wanted) and not @has_pair(each.wanted.0, each.wanted.1)
     }
 
     invariant every p in wanted {
@@ -246,6 +262,11 @@ pub spec fn is_named<L: Key + Owned, R: Key + Owned>(
   pair: (L, R),
 ) -> Bool {
   any each in collisions { each.wanted == pair or each.blocker == pair }
+}
+
+// Whether each wanted pair has at most one collision for its left key, and one for its right.
+pub spec fn names_each_once<L: Key + Owned, R: Key + Owned>(collisions: [Collision<L, R>]) -> Bool {
+  collisions.all_distinct(each => (each.wanted, each.wanted.0 == each.blocker.0))
 }
 
 spec fn TwoWayMap.would_have(

@@ -26,10 +26,13 @@ pub fn TwoWayMap.compose<L, R, Far: Key + Copy + Owned>(
   }
 
   claim result.map.size() + result.unmatched_first.size == @size()
+  claim result.unmatched_first.all_distinct(pair => pair)
+  claim result.unmatched_second.all_distinct(pair => pair)
 
   var map = TwoWayMap<L, Far>.new(), unmatched_first = List<(L, R)>()
   for at in 0..@size() {
     invariant map.size() + unmatched_first.size == at
+    invariant unmatched_first.all_distinct(pair => pair)
     invariant every a: L, c: Far {
       map.has_pair(a, c)
         == (@is_among_first(at, a) and @right_of(a) is some(b) and second.has_pair(b, c))

@@ -83,6 +83,8 @@ pub fn TwoWayMap.of_pairs(pairs: [(L, R)]) -> TwoWayMap<L, R> fails Refused<L, R
     }
   }
 
+  claim if fails Refused { collisions } { names_each_once(collisions) }
+
   var map = TwoWayMap<L, R>.new()
   _ = map.apply(pairs.map(((left, right)) => Change<L, R>.reassign_left(left, right)))
   map
@@ -194,6 +196,7 @@ pub fn TwoWayMap.insert_or_refuse(edit self, take left: L, take right: R) fails 
   }
 
   claim if fails Refused { collisions } { collisions.all(each => each.wanted == (left, right)) }
+  claim if fails Refused { collisions } { names_each_once(collisions) }
 
   if @has_pair(left, right) { return }
 
@@ -217,7 +220,7 @@ pub fn TwoWayMap.insert_or_displace(edit self, take left: L, take right: R) -> L
   }
 
   // No pair is lost without being handed back.
-  claim result.size <= 2
+  claim result.size <= 2 and result.all_distinct(pair => pair)
   claim @size() + result.size == (old self).size() + Int(not (old self).has_pair(left, right))
   claim every l: L, r: R {
     result.has((l, r)) == ((old self).has_pair(l, r) and not @has_pair(l, r))

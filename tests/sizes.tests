@@ -1,6 +1,6 @@
 // Generated maps are small, so these tests try every size up to 130, and a few in the thousands.
 // Their keys are of types that the proofs aren't checked for.
-import twoway { TwoWayMap }
+import twoway { Change, Collision, TwoWayMap }
 
 data Seat { row: Int, side: Char }
 
@@ -36,4 +36,42 @@ test "a loop and a printout have every pair, in order" {
   for (left, right) in map.iter() { visited.push((left, right)) }
   expect visited == pairs and map.pairs() == pairs
   expect "{map}" == "TwoWayMap {pairs}"
+}
+
+type Move = Change<List<Text>, Seat>
+
+test "a batch hands back each pair that left, once" {
+  count = each(sizes())
+  var map = TwoWayMap.of_pairs(seated(count))
+  moves = List<Move>.filled_by(count, n => :reassign_left(guest(n), seat(n + 1)))
+  expect map.apply(moves + moves) == seated(count)
+  expect map.pairs() == List.filled_by(count, n => (guest(n), seat(n + 1)))
+}
+
+test "a refusal names each collision once, with the pair that stays or that asked first" {
+  count = each(sizes().filter(size => size > 0))
+  is_taken = each(false, true)
+  var map = TwoWayMap.of_pairs(seated(Int(is_taken)))
+  var moves = List<Move>.filled_by(count, n => :reassign_left(guest(n + 1), seat(0)))
+  moves.insert(if is_taken { count } else { 0 }, :reassign_left(guest(0), seat(0)))
+  expected = List.filled_by(count, n => {
+    Collision { wanted: (guest(n + 1), seat(0)), blocker: (guest(0), seat(0)) }
+  })
+
+  _ = map.apply(moves + moves) catch refused {
+    expect refused.collisions == expected and map.pairs() == seated(Int(is_taken))
+    expect "{refused}" == expected.map(collision => "{collision}").join("; ")
+    return
+  }
+
+  panic("the batch was accepted")
+}
+
+test "a composition lists each pair once, in its own map's order" {
+  count = each(sizes())
+  first = TwoWayMap.of_pairs(seated(2 * count))
+  prices = List.filled_by(2 * count, n => (seat(count + n), n))
+  joined = first.compose(TwoWayMap<Seat, Int>.of_pairs(prices) catch _ { panic("refused") })
+  expect joined.map.pairs() == List.filled_by(count, n => (guest(count + n), n))
+  expect joined.unmatched_first == seated(count) and joined.unmatched_second == prices[count..]
 }
