@@ -26,12 +26,19 @@ pub fn TwoWayMap.compose<L, R, Far: Key + Copy + Owned>(
   }
 
   claim result.map.size() + result.unmatched_first.size == @size()
+  claim result.unmatched_first == @pairs().filter(pair => not second.has_left(pair.1))
+  claim result.unmatched_second == second.pairs().filter(pair => not @has_right(pair.0))
+  claim result.map.pairs().map(pair => pair.0)
+    == @pairs().filter(pair => second.has_left(pair.1)).map(pair => pair.0)
   claim result.unmatched_first.all_distinct(pair => pair)
   claim result.unmatched_second.all_distinct(pair => pair)
 
   var map = TwoWayMap<L, Far>.new(), unmatched_first = List<(L, R)>()
   for at in 0..@size() {
     invariant map.size() + unmatched_first.size == at
+    invariant unmatched_first == @pairs()[..at].filter(pair => not second.has_left(pair.1))
+    invariant map.pairs().map(pair => pair.0)
+      == @pairs()[..at].filter(pair => second.has_left(pair.1)).map(pair => pair.0)
     invariant unmatched_first.all_distinct(pair => pair)
     invariant every a: L, c: Far {
       map.has_pair(a, c)

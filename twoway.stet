@@ -197,6 +197,18 @@ pub fn TwoWayMap.insert_or_refuse(edit self, take left: L, take right: R) fails 
 
   claim if fails Refused { collisions } { collisions.all(each => each.wanted == (left, right)) }
   claim if fails Refused { collisions } { names_each_once(collisions) }
+  claim if fails Refused { collisions } {
+    if before.has_left(left) { collisions[0].blocker.0 == left }
+  }
+
+  claim if succeeds {
+    @pairs()
+      == if before.has_pair(left, right) {
+        before.pairs()
+      } else {
+        before.pairs() + [(left, right)]
+      }
+  }
 
   if @has_pair(left, right) { return }
 
@@ -226,6 +238,14 @@ pub fn TwoWayMap.insert_or_displace(edit self, take left: L, take right: R) -> L
     result.has((l, r)) == ((old self).has_pair(l, r) and not @has_pair(l, r))
   }
 
+  claim if (old self).has_pair(left, right) {
+    identical(self, old self)
+  } else {
+    @pairs() == without_each((old self).pairs(), result) + [(left, right)]
+  }
+
+  claim if result.size == 2 { result[0].0 == left }
+
   var displaced = List<(L, R)>()
   if @has_pair(left, right) { return displaced }
   if @lefts.position(left) is some(at) { displaced.push(@remove_at(at)) }
@@ -238,6 +258,12 @@ pub fn TwoWayMap.insert_or_displace(edit self, take left: L, take right: R) -> L
 pub fn TwoWayMap.remove_left(edit self, left: read L) -> R? {
   claim result == (old self).right_of(left)
   claim every l: L, r: R { @has_pair(l, r) == ((old self).has_pair(l, r) and l != left) }
+  claim @pairs()
+    == if result is some(right) {
+      without_pair((old self).pairs(), (left, right))
+    } else {
+      (old self).pairs()
+    }
 
   @remove_at(try @lefts.position(left)).1
 }
@@ -249,6 +275,13 @@ pub fn TwoWayMap.remove_right(edit self, right: read R) -> L? {
     @has_pair(l, r) == ((old self).has_pair(l, r) and r != right)
   }
 
+  claim @pairs()
+    == if result is some(left) {
+      without_pair((old self).pairs(), (left, right))
+    } else {
+      (old self).pairs()
+    }
+
   @remove_at(try @rights.position(right)).0
 }
 
@@ -257,6 +290,7 @@ pub fn TwoWayMap.remove_right(edit self, right: read R) -> L? {
 pub fn TwoWayMap.inverse(take self) -> TwoWayMap<R, L> {
   claim result.size() == @size()
   claim every l: L, r: R { result.has_pair(r, l) == @has_pair(l, r) }
+  claim result.pairs() == @pairs().map(pair => (pair.1, pair.0))
 
   TwoWayMap { lefts: take @rights, rights: take @lefts }
 }
@@ -270,6 +304,7 @@ fn TwoWayMap.pair_at(self, at: Int) -> (L, R) {
 fn TwoWayMap.push(edit self, take left: L, take right: R) {
   proved require not @lefts.has(left) and not @rights.has(right)
   claim @size() == (old self).size() + 1
+  claim @pairs() == (old self).pairs() + [(left, right)]
   claim every l: L, r: R {
     @has_pair(l, r) == ((old self).has_pair(l, r) or (l, r) == (left, right))
   }
@@ -283,6 +318,7 @@ fn TwoWayMap.remove_at(edit self, at: Int) -> (L, R) {
   proved require 0 <= at < @lefts.size
   claim result == (old self).pair_at(at)
   claim @size() == (old self).size() - 1
+  claim @pairs() == without_pair((old self).pairs(), result)
   claim every l: L, r: R {
     @has_pair(l, r) == ((old self).has_pair(l, r) and (l, r) != result)
   }
@@ -291,4 +327,14 @@ fn TwoWayMap.remove_at(edit self, at: Int) -> (L, R) {
   @lefts.swap_remove(pair.0)
   @rights.swap_remove(pair.1)
   pair
+}
+
+// How a list of pairs changes when one leaves: the last moves into its place.
+pub spec fn without_pair<T: Exact + Equal>(pairs: [T], pair: T) -> [T] {
+  if pairs.find(pair) is some(at) { pairs.swap_removed(at) } else { pairs }
+}
+
+pub spec fn without_each<T: Exact + Equal>(pairs: [T], leaving: [T]) -> [T] {
+  last = leaving.last() else return pairs
+  without_pair(without_each(pairs, leaving[..leaving.size - 1]), last)
 }
