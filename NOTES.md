@@ -15,3 +15,14 @@
 4. A refused insertion or batch names the colliding pairs and changes nothing.
 5. The inverse has the same pairs, each turned around.
 6. Composing loses nothing: each pair of either map is joined or is reported as having no partner.
+7. No list that a call returns, or that a refusal holds, has a pair or a collision twice.
+8. Maps are equal exactly when they have the same pairs, and a loop visits each pair once.
+9. The work of a lookup, an insertion, a removal or a batch doesn't grow with the map, on average.
+
+## Other rules
+- A batch takes pairs out, and hands them back, in the order that its changes first name their keys.
+  It then adds the new pairs in the order that it first asks for them.
+- A refusal lists its collisions in the order that the wanted pairs were asked for. A wanted pair
+  has at most two, with its left key's first.
+- The inverse keeps the map's order. A composition's joined pairs are in the first map's order, and
+  the unmatched ones are in their own map's.

@@ -1,5 +1,5 @@
 // Compares the package with a plain list of pairs, which is searched from the start.
-import twoway { Change, TwoWayMap }
+import twoway { Change, Collision, TwoWayMap }
 
 // With so few keys, random steps often collide.
 type Name = Int where 0 <= it < 5
@@ -15,13 +15,27 @@ type Step =
 
 fn collide(a: Pair, b: Pair) -> Bool { a != b and (a.0 == b.0 or a.1 == b.1) }
 
+// The pairs in a new one's way, starting with the one that has its left key.
+fn blockers(model: [Pair], wanted: Pair) -> List<Pair> {
+  model.filter(pair => collide(pair, wanted)).sorted_by(pair => pair.0 != wanted.0)
+}
+
+// Takes pairs out one by one, each time moving the last into the gap.
+fn remove_each(edit model: List<Pair>, leaving: [Pair]) {
+  for pair in leaving {
+    _ = model.swap_remove(model.find(pair) else panic("it isn't there"))
+  }
+}
+
 fn expect_same(map: TwoWayMap<Int, Int>, model: [Pair]) {
-  expect map.pairs().sorted() == model.sorted()
+  expect map.pairs() == model
   expect map.iter().map(((left, right)) => (Int(left), Int(right))) == map.pairs()
   expect map.size() == model.size and map.is_empty() == model.is_empty()
   for key in 0..25 {
     expect map.right_of(key) == model.first_where(pair => pair.0 == key)?.1
     expect map.left_of(key) == model.first_where(pair => pair.1 == key)?.0
+    expect map.has_left(key) == model.any(pair => pair.0 == key)
+    expect map.has_right(key) == model.any(pair => pair.1 == key)
   }
 }
 
@@ -54,6 +68,42 @@ fn final_state(model: [Pair], changes: [Change<Int, Int>]) -> List<Pair> {
   kept + added
 }
 
+// The pairs that a batch asks for, in the order that it first does.
+fn asked_for(changes: [Change<Int, Int>]) -> List<Pair> { final_state([], changes) }
+
+// Each key is held by the pair that stays in the map, or else by the first to ask for it.
+fn collisions_of(model: [Pair], changes: [Change<Int, Int>]) -> List<Collision<Int, Int>> {
+  final = final_state(model, changes)
+  holders = model.filter(pair => final.has(pair)) + asked_for(changes)
+  var collisions = List<Collision<Int, Int>>()
+  for wanted in asked_for(changes) {
+    for blocker in holders.filter(pair => pair.0 == wanted.0).first_items(1) {
+      if blocker != wanted { collisions.push(Collision { wanted, blocker }) }
+    }
+
+    for blocker in holders.filter(pair => pair.1 == wanted.1).first_items(1) {
+      if blocker != wanted { collisions.push(Collision { wanted, blocker }) }
+    }
+  }
+
+  collisions
+}
+
+// The pairs that leave, in the order that the batch first names one of their keys.
+fn leavers(model: [Pair], changes: [Change<Int, Int>]) -> List<Pair> {
+  final = final_state(model, changes)
+  var leaving = List<Pair>()
+  for change in changes {
+    for pair in model {
+      if not final.has(pair) and not final_state([pair], [change]).has(pair) {
+        leaving.push_unique(pair)
+      }
+    }
+  }
+
+  leaving
+}
+
 // Applies a batch, checks its answer, and returns the pairs that the map should now have.
 fn expect_batch(
   edit map: TwoWayMap<Int, Int>,
@@ -71,11 +121,17 @@ fn expect_batch(
     }
 
     expect not colliding.is_empty() and named.sorted() == colliding.sorted()
+    expect refused.collisions == collisions_of(model, changes)
     return copy model
   }
 
   expect colliding == [] and gone.sorted() == model.filter(pair => not final.has(pair)).sorted()
-  final
+  expect gone == leavers(model, changes)
+  var ordered = copy model
+  remove_each(edit ordered, gone)
+  for pair in asked_for(changes) { ordered.push_unique(pair) }
+  expect ordered.sorted() == final.sorted()
+  ordered
 }
 
 // Three keys on a side allow 24 changes, so this tries 13,824 batches on each size of map.
@@ -94,7 +150,7 @@ test "every batch of three changes to a small map agrees with the list" {
       for c in all {
         var map = copy start
         expected = expect_batch(edit map, model, [a, b, c])
-        expect map.pairs().sorted() == expected.sorted()
+        expect map.pairs() == expected
       }
     }
   }
@@ -107,30 +163,30 @@ test "the map agrees with a list of pairs" (steps: List<Step>) {
     earlier_model = model.sorted()
     match step {
       :displace(name, code) => {
-        in_the_way = model.filter(pair => collide(pair, (name, code)))
-        expect map.insert_or_displace(name, code).sorted() == in_the_way.sorted()
-        model.retain(pair => not in_the_way.has(pair))
+        in_the_way = blockers(model, (name, code))
+        expect map.insert_or_displace(name, code) == in_the_way
+        remove_each(edit model, in_the_way)
         model.push_unique((name, code))
       }
       :refuse(name, code) => {
         wanted: Pair = (name, code)
-        in_the_way = model.filter(pair => collide(pair, wanted))
+        in_the_way = blockers(model, wanted)
         var named = List<(Pair, Pair)>()
         map.insert_or_refuse(name, code) catch refused {
           expect not in_the_way.is_empty()
           named = refused.collisions.map(each => (each.wanted, each.blocker))
         }
 
-        expect named.sorted() == in_the_way.map(pair => (wanted, pair)).sorted()
+        expect named == in_the_way.map(pair => (wanted, pair))
         if in_the_way.is_empty() { model.push_unique(wanted) }
       }
       :remove_name(name) => {
         expect map.remove_left(name) == model.first_where(pair => pair.0 == name)?.1
-        model.retain(pair => pair.0 != name)
+        remove_each(edit model, model.filter(pair => pair.0 == name))
       }
       :remove_code(code) => {
         expect map.remove_right(code) == model.first_where(pair => pair.1 == code)?.0
-        model.retain(pair => pair.1 != code)
+        remove_each(edit model, model.filter(pair => pair.1 == code))
       }
       :batch(changes) =>
         model = expect_batch(edit map, model, changes.map(change => widened(change)))
