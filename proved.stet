@@ -77,6 +77,7 @@ pub type Numbers = TwoWayMap<Int, Int>
 
 pub fn lookups_take_constant_time(map: Numbers, left: Int, right: Int) -> [Bool; 7] {
   claim cost.steps() <= 20
+  claim never panics
 
   [
     map.right_of(left) == right,
@@ -91,6 +92,7 @@ pub fn lookups_take_constant_time(map: Numbers, left: Int, right: Int) -> [Bool;
 
 pub fn edits_take_constant_time(edit map: Numbers, keys: [Int; 6]) {
   claim cost.steps() <= 100
+  claim never panics
 
   _ = map.remove_left(keys[0])
   _ = map.remove_right(keys[1])
@@ -104,30 +106,35 @@ pub fn a_batch_costs_its_own_size(
   changes: [Change<Int, Int>],
 ) -> List<(Int, Int)> {
   claim cost.steps() <= 100 * changes.size + 20
+  claim never panics
 
   map.apply(changes)
 }
 
 pub fn inverting_copies_nothing(take map: Numbers) -> Numbers {
   claim cost.steps() <= 20
+  claim never panics
 
   map.inverse()
 }
 
 pub fn building_is_linear(pairs: [(Int, Int)]) -> Numbers {
   claim cost.steps() <= 100 * pairs.size + 20
+  claim never panics
 
   Numbers.of_pairs(pairs)
 }
 
 pub fn composing_is_linear(first: Numbers, second: Numbers) -> Composition<Int, Int, Int> {
   claim cost.steps() <= 20 * (first.size() + second.size()) + 20
+  claim never panics
 
   first.compose(second)
 }
 
 pub fn listing_and_comparing_are_linear(map: Numbers, other: Numbers) -> (List<(Int, Int)>, Bool) {
   claim cost.steps() <= 20 * map.size() + 20
+  claim never panics
 
   (map.pairs(), map == other)
 }
@@ -137,6 +144,7 @@ pub fn a_loop_starts_and_advances_in_constant_time(
   edit rest: Pairs<Int, Int>,
 ) -> Bool {
   claim cost.steps() <= 20
+  claim never panics
 
   var all = map.iter()
   all.next() == rest.next()
