@@ -29,7 +29,7 @@ TwoWayMap<L, R> is Equal {
       }
 
       prove @has_pair(@lefts.key_at(at), @rights.key_at(at))
-      if not other.has_pair(@lefts.key_at(at), @rights.key_at(at)) { return false }
+      if not other.has_pair(@left_at(at), @right_at(at)) { return false }
     }
 
     true
@@ -103,14 +103,14 @@ pub fn TwoWayMap.is_empty(self) -> Bool {
 pub fn TwoWayMap.right_of(self, left: read L) -> read R? {
   from self
 
-  @rights.key_at(try @lefts.position(left))
+  @right_at(try @lefts.position(left))
 }
 
 // Returns the partner of a right key, or none if no pair has that key.
 pub fn TwoWayMap.left_of(self, right: read R) -> read L? {
   from self
 
-  @lefts.key_at(try @rights.position(right))
+  @left_at(try @rights.position(right))
 }
 
 pub fn TwoWayMap.has_left(self, left: read L) -> Bool {
@@ -131,7 +131,7 @@ pub fn TwoWayMap.has_pair(self, left: read L, right: read R) -> Bool {
   claim result == (@right_of(left) == right)
   claim result == (@left_of(right) == left)
 
-  @lefts.position(left) is some(at) and @rights.key_at(at) == right
+  @lefts.position(left) is some(at) and @right_at(at) == right
 }
 
 // Returns a copy of the pairs. They're in the order that they were added, except that removing or
@@ -168,7 +168,7 @@ pub Pairs<L, R> is Iterator {
 
     if @at >= @map.size() { return none }
     @at += 1
-    (@map.lefts.key_at(@at - 1), @map.rights.key_at(@at - 1))
+    (@map.left_at(@at - 1), @map.right_at(@at - 1))
   }
 }
 
@@ -298,7 +298,25 @@ pub fn TwoWayMap.inverse(take self) -> TwoWayMap<R, L> {
 fn TwoWayMap.pair_at(self, at: Int) -> (L, R) {
   proved require 0 <= at < @lefts.size
 
-  (@lefts.key_at(at), @rights.key_at(at))
+  (@left_at(at), @right_at(at))
+}
+
+// These two can't panic, as proved.stet shows. But an importer's release checks each index without
+// this package's claims, and is rejected unless the test is written out (see test/importer.sh).
+inline fn TwoWayMap.left_at(self, at: Int) -> read L {
+  from self
+  proved require 0 <= at < @lefts.size
+
+  if not (0 <= at < @lefts.size) { panic("each pair has a left key") }
+  @lefts.key_at(at)
+}
+
+inline fn TwoWayMap.right_at(self, at: Int) -> read R {
+  from self
+  proved require 0 <= at < @rights.size
+
+  if not (0 <= at < @rights.size) { panic("each pair has a right key") }
+  @rights.key_at(at)
 }
 
 fn TwoWayMap.push(edit self, take left: L, take right: R) {
