@@ -306,6 +306,7 @@ fn TwoWayMap.pair_at(self, at: Int) -> (L, R) {
 inline fn TwoWayMap.left_at(self, at: Int) -> read L {
   from self
   proved require 0 <= at < @lefts.size
+  claim result == @lefts.key_at(at)
 
   if not (0 <= at < @lefts.size) { panic("each pair has a left key") }
   @lefts.key_at(at)
@@ -314,6 +315,7 @@ inline fn TwoWayMap.left_at(self, at: Int) -> read L {
 inline fn TwoWayMap.right_at(self, at: Int) -> read R {
   from self
   proved require 0 <= at < @rights.size
+  claim result == @rights.key_at(at)
 
   if not (0 <= at < @rights.size) { panic("each pair has a right key") }
   @rights.key_at(at)
