@@ -88,6 +88,7 @@ fn TwoWayMap.leaving_pairs(self, changes: [Change<L, R>], wanted: Set<(L, R)>) -
 
   var leaving = Set<(L, R)>()
   for done, change in changes {
+    // The claim holds of the changes so far, since `wanted` already covers the whole batch.
     invariant every pair: (L, R) {
       leaving.has(pair)
         == (@has_pair(pair.0, pair.1)

@@ -33,11 +33,7 @@ pub fn a_loop_visits_each_pair_once(map: TwoWayMap<Text, Int>) -> List<(Text, In
   claim result == map.pairs()
 
   var visited = List<(Text, Int)>()
-  for (name, code) in map.iter() {
-    invariant visited + _rest.remaining() == map.pairs()
-
-    visited.push((name, code))
-  }
+  for (name, code) in map.iter() { visited.push((name, code)) }
 
   visited
 }

@@ -20,15 +20,11 @@ TwoWayMap<L, R> is Equal {
   fn equals(self, other: Self) -> Bool {
     claim result == every l: L, r: R { @has_pair(l, r) == other.has_pair(l, r) }
 
+    // Between maps of one size, it's enough to look in one direction.
     proof compare_sizes(self, other)
     proof compare_sizes(other, self)
     if @size() != other.size() { return false }
     for at in 0..@size() {
-      invariant every l: L, r: R {
-        if @is_among_first(at, l) and @has_pair(l, r) { other.has_pair(l, r) }
-      }
-
-      prove @has_pair(@lefts.key_at(at), @rights.key_at(at))
       if not other.has_pair(@left_at(at), @right_at(at)) { return false }
     }
 

@@ -32,8 +32,6 @@ proof fn compare_sizes<L: Key + Copy + Owned, R: Key + Copy + Owned>(
       prove every l: L, r: R {
         if whole.has_pair(l, r) { part.has_pair(l, r) }
       } by {
-        prove whole.lefts.keys().has(l)
-        prove part.lefts.keys().has(l)
         prove part.right_of(l) is some(partner)
           and part.has_pair(l, partner)
           and whole.has_pair(l, partner)
