@@ -15,7 +15,7 @@
 4. A refused insertion or batch names the colliding pairs and changes nothing.
 5. The inverse has the same pairs, each turned around.
 6. Composing loses nothing: each pair of either map is joined or is reported as having no partner.
-7. No list that a call returns, or that a refusal holds, has a pair or a collision twice.
+7. No result lists a pair twice, and no refusal names a collision twice.
 8. Maps are equal exactly when they have the same pairs, and a loop visits each pair once.
 9. The work of a lookup, an insertion, a removal or a batch doesn't grow with the map, on average.
 

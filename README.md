@@ -86,22 +86,21 @@ maps of different types, catch one of the refusals and convert it, as the demo d
   a pair that the map already has as the `wanted` one.
 - Insertions and removals keep the order that's described above, and an insertion names the left
   key's pair first. The inverse and a composition keep the order of the maps that they came from.
-- A lookup, an insertion, a removal, a step of `iter()` and inverting a map that isn't used again
-  each take a fixed number of steps at most. A batch's steps are in proportion to its own size,
-  whether it's accepted or refused. Those of `of_pairs`, `pairs()`, `==` and `compose` are in
-  proportion to their inputs. None of these calls panics, though any can run out of memory.
+- Apart from printing, no call panics or loops forever, though one can run out of memory. Lookups,
+  removals, `==`, `iter()` and inverting a map that isn't used again allocate nothing.
 
 ### Where the proofs stop
 The code is the same for all key types, but the proofs are checked for Text and Int keys. The last
-point, about steps and panics, is checked for Int keys alone, and the others are about calls that
-return. The proofs rely on std's claims about Set. Steps are counted by Stet's model, which takes a
-hash table's call to cost the size of its key. So they leave out a table's growth and unlucky hashes.
+point is checked for Int keys alone, and the others are about calls that return. The proofs rely on
+std's claims about Set, and say nothing about how long a call takes.
 
 ### What's only tested
 - Other key types, and printing.
 - The order of the pairs after a batch or `of_pairs`, and of the pairs or collisions that they list.
 - Which of the colliding pairs a refused batch or `of_pairs` gives as the `blocker`.
-- Real time. test/large.stet runs the map on a million pairs with Text keys, and prints its times.
+- Speed. test/scaling.stet checks that lookups, insertions, removals and batches of up to 130 changes
+  are about as quick on a large map as on a small one. test/large.stet runs the map on a million
+  pairs, and prints its times.
 - That a program which adds the package can be released, which test/importer.sh tries. One that says
   `must not panic` can't be yet, since its release doesn't use this package's proof of that.
 

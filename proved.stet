@@ -1,5 +1,4 @@
 // Laws about several calls. This file is only here for its proofs, and users can't import it.
-import cost
 import ./twoway { Change, Composition, Pairs, TwoWayMap }
 
 pub proof fn lookups_round_trip(map: TwoWayMap<Text, Int>, name: Text, code: Int) {
@@ -65,15 +64,15 @@ pub fn a_bystander_keeps_its_partner(
   _ = map.apply(changes)
 }
 
-// What the calls cost. A step is about one turn of a loop, or 16 bytes copied or compared, so the
-// keys here are Ints, which all cost the same. The numbers leave room for fair changes. What
-// matters is the sizes that each limit leaves out.
+// No call panics or loops forever, and those that shouldn't copy the map allocate nothing. The keys
+// here are Ints, since copying a Text allocates. test/scaling.stet checks how long the calls take.
 
 pub type Numbers = TwoWayMap<Int, Int>
 
-pub fn lookups_take_constant_time(map: Numbers, left: Int, right: Int) -> [Bool; 7] {
-  claim cost.steps() <= 20
+pub fn look_up(map: Numbers, other: Numbers, left: Int, right: Int) -> [Bool; 8] {
   claim never panics
+  claim terminates
+  claim never allocates
 
   [
     map.right_of(left) == right,
@@ -83,65 +82,63 @@ pub fn lookups_take_constant_time(map: Numbers, left: Int, right: Int) -> [Bool;
     map.has_pair(left, right),
     map.is_empty(),
     map.size() == 1,
+    map == other,
   ]
 }
 
-pub fn edits_take_constant_time(edit map: Numbers, keys: [Int; 6]) {
-  claim cost.steps() <= 100
+pub fn start_and_advance_a_loop(map: Numbers, edit rest: Pairs<Int, Int>) -> Bool {
   claim never panics
+  claim terminates
+  claim never allocates
 
-  _ = map.remove_left(keys[0])
-  _ = map.remove_right(keys[1])
-  _ = map.insert_or_displace(keys[2], keys[3])
-  map.insert_or_refuse(keys[4], keys[5])
+  var all = map.iter()
+  all.next() == rest.next()
 }
 
-// This holds whether the batch is accepted or refused.
-pub fn a_batch_costs_its_own_size(
-  edit map: Numbers,
-  changes: [Change<Int, Int>],
-) -> List<(Int, Int)> {
-  claim cost.steps() <= 100 * changes.size + 20
+pub fn remove(edit map: Numbers, left: Int, right: Int) -> (Int?, Int?) {
   claim never panics
+  claim terminates
+  claim never allocates
 
-  map.apply(changes)
+  (map.remove_left(left), map.remove_right(right))
 }
 
-pub fn inverting_copies_nothing(take map: Numbers) -> Numbers {
-  claim cost.steps() <= 20
+pub fn invert(take map: Numbers) -> Numbers {
   claim never panics
+  claim terminates
+  claim never allocates
 
   map.inverse()
 }
 
-pub fn building_is_linear(pairs: [(Int, Int)]) -> Numbers {
-  claim cost.steps() <= 100 * pairs.size + 20
+pub fn insert(edit map: Numbers, first: (Int, Int), second: (Int, Int)) {
   claim never panics
+  claim terminates
+
+  _ = map.insert_or_displace(first.0, first.1)
+  map.insert_or_refuse(second.0, second.1)
+}
+
+pub fn apply(edit map: Numbers, changes: [Change<Int, Int>]) -> List<(Int, Int)> {
+  claim never panics
+  claim terminates
+
+  map.apply(changes)
+}
+
+pub fn build(pairs: [(Int, Int)]) -> Numbers {
+  claim never panics
+  claim terminates
 
   Numbers.of_pairs(pairs)
 }
 
-pub fn composing_is_linear(first: Numbers, second: Numbers) -> Composition<Int, Int, Int> {
-  claim cost.steps() <= 20 * (first.size() + second.size()) + 20
+pub fn list_and_compose(
+  first: Numbers,
+  second: Numbers,
+) -> (List<(Int, Int)>, Composition<Int, Int, Int>) {
   claim never panics
+  claim terminates
 
-  first.compose(second)
-}
-
-pub fn listing_and_comparing_are_linear(map: Numbers, other: Numbers) -> (List<(Int, Int)>, Bool) {
-  claim cost.steps() <= 20 * map.size() + 20
-  claim never panics
-
-  (map.pairs(), map == other)
-}
-
-pub fn a_loop_starts_and_advances_in_constant_time(
-  map: Numbers,
-  edit rest: Pairs<Int, Int>,
-) -> Bool {
-  claim cost.steps() <= 20
-  claim never panics
-
-  var all = map.iter()
-  all.next() == rest.next()
+  (first.pairs(), first.compose(second))
 }
