@@ -27,6 +27,12 @@ test "a pair is found from either side" {
   expect codes.pairs() == [("ann", 1), ("bob", 2), ("cy", 3)]
 }
 
+test "a partner that was found can be looked up in turn" {
+  codes = sample()
+  name = try codes.left_of(2)
+  expect codes.right_of(name) == 2
+}
+
 test "an insertion displaces the pair that has either key" {
   var codes = sample()
   expect codes.insert_or_displace("ann", 7) == [("ann", 1)]
