@@ -2,7 +2,7 @@
 A one-to-one map that can be searched from either side, for programs that pair names with codes. It
 holds `(left, right)` pairs, and no two of them share a left key or a right key. Each side can be of
 any type that can be a Map's key and doesn't borrow, so use Text and not Str. A Text key can still
-be looked up by a Str.
+be looked up by a Str, and a List by a slice, which is copied for the call.
 
 Add it to a Stet program with `stet add PATH/TO/THIS/FOLDER local/twoway`, and then:
 

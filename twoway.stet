@@ -96,33 +96,33 @@ pub fn TwoWayMap.is_empty(self) -> Bool {
 }
 
 // Returns the partner of a left key, or none if no pair has that key.
-pub fn TwoWayMap.right_of(self, left: read L) -> read R? {
+pub fn TwoWayMap.right_of(self, left: L) -> read R? {
   from self
 
   @right_at(try @lefts.position(left))
 }
 
 // Returns the partner of a right key, or none if no pair has that key.
-pub fn TwoWayMap.left_of(self, right: read R) -> read L? {
+pub fn TwoWayMap.left_of(self, right: R) -> read L? {
   from self
 
   @left_at(try @rights.position(right))
 }
 
-pub fn TwoWayMap.has_left(self, left: read L) -> Bool {
+pub fn TwoWayMap.has_left(self, left: L) -> Bool {
   claim result == (@right_of(left) is not none)
 
   @lefts.has(left)
 }
 
-pub fn TwoWayMap.has_right(self, right: read R) -> Bool {
+pub fn TwoWayMap.has_right(self, right: R) -> Bool {
   claim result == (@left_of(right) is not none)
 
   @rights.has(right)
 }
 
 // Says whether the two keys are each other's partners.
-pub fn TwoWayMap.has_pair(self, left: read L, right: read R) -> Bool {
+pub fn TwoWayMap.has_pair(self, left: L, right: R) -> Bool {
   // The other claims are written with has_pair, so these two tie them to the lookups.
   claim result == (@right_of(left) == right)
   claim result == (@left_of(right) == left)
@@ -251,7 +251,7 @@ pub fn TwoWayMap.insert_or_displace(edit self, take left: L, take right: R) -> L
 }
 
 // Removes the pair that has this left key. Returns the key's partner, or none if it had none.
-pub fn TwoWayMap.remove_left(edit self, left: read L) -> R? {
+pub fn TwoWayMap.remove_left(edit self, left: L) -> R? {
   claim result == (old self).right_of(left)
   claim every l: L, r: R { @has_pair(l, r) == ((old self).has_pair(l, r) and l != left) }
   claim @pairs()
@@ -265,7 +265,7 @@ pub fn TwoWayMap.remove_left(edit self, left: read L) -> R? {
 }
 
 // Removes the pair that has this right key. Returns the key's partner, or none if it had none.
-pub fn TwoWayMap.remove_right(edit self, right: read R) -> L? {
+pub fn TwoWayMap.remove_right(edit self, right: R) -> L? {
   claim result == (old self).left_of(right)
   claim every l: L, r: R {
     @has_pair(l, r) == ((old self).has_pair(l, r) and r != right)
