@@ -13,6 +13,8 @@ stet add "$package" local/twoway
 rm -f src/*.tests
 
 cat > src/main.stet << 'END'
+must terminate
+
 import local/twoway { TwoWayMap }
 
 data Seat { row: Char, number: u8 }
