@@ -30,6 +30,10 @@ fn main() {
   Console.print("{seating.right_of(ann) == a2} {seating.left_of(a1) == band}")
   joined = seating.compose(seating.inverse())
   for (left, right) in joined.map.iter() { Console.print("{left == right}") }
+  var rest = seating.iter()
+  while rest.next() is some((_, seat)) { Console.print("{seat.number}") }
+  Console.print("{seating.iter().count()} {seating.iter().map(((_, seat)) => Int(seat.number))}")
+  Console.print("{seating.iter().all(((guest, seat)) => seating.has_pair(guest, seat))}")
   Console.print("{seating == seating.inverse().inverse()} {seating}")
   Console.print("{seating.remove_left(ann) == a2} {seating.remove_right(a1) == band}")
 }
@@ -41,6 +45,10 @@ diff - printed << 'END'
 1
 true true
 true
+true
+2
+1
+2 [2, 1]
 true
 true TwoWayMap [(named("ann"), Seat { row: 'A', number: 2 }), (party(["bob", "cy"]), Seat { row: 'A', number: 1 })]
 true true
