@@ -162,6 +162,10 @@ pub Pairs<L, R> is Iterator {
       (old self).remaining() == [] and @remaining() == []
     }
 
+    // An importer's check sees from these two that a loop ends. It doesn't use the claim above.
+    claim @map.size() == (old self).map.size()
+    claim result is none or old @at < @at <= @map.size()
+
     if @at >= @map.size() { return none }
     @at += 1
     (@map.left_at(@at - 1), @map.right_at(@at - 1))
