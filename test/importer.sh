@@ -13,6 +13,7 @@ stet add "$package" local/twoway
 rm -f src/*.tests
 
 cat > src/main.stet << 'END'
+must not panic
 must terminate
 
 import local/twoway { TwoWayMap }
