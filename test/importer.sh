@@ -1,5 +1,5 @@
 #!/bin/sh
-# Releases a separate program that adds this package, and runs it. Such a release checks the
+# Releases separate programs that add this package, and runs them. Such a release checks the
 # package's guards again for its own key types, so it can fail though every proof here passes.
 set -eu
 
@@ -54,3 +54,46 @@ true
 true TwoWayMap [(named("ann"), Seat { row: 'A', number: 2 }), (party(["bob", "cy"]), Seat { row: 'A', number: 1 })]
 true true
 END
+
+# Releases a program that starts with the given lines, and makes every call with each pair of keys.
+release_with() {
+  lines=$1
+  shift
+  cat > src/main.stet << END
+$lines
+import local/twoway { TwoWayMap }
+
+pub type Price = Decimal(2)
+pub type Tree = leaf | node(List<Tree>)
+
+fn works<L: Key + Copy + Owned, R: Key + Copy + Owned>(pair: (L, R)) -> Bool {
+  (left, right) = pair
+  var map = TwoWayMap.of_pairs([pair]) catch _ { return false }
+  if map.remove_left(left) != right or map.remove_right(right) is not none { return false }
+  map.insert_or_refuse(left, right) catch _ { return false }
+  gone = map.apply([:remove_right(right)]) catch _ { return false }
+  if gone != [pair] or not map.is_empty() or map.insert_or_displace(left, right) != [] {
+    return false
+  }
+
+  map.right_of(left) == right and map.left_of(right) == left
+    and map.has_left(left) and map.has_right(right)
+    and map.iter().all(((l, r)) => map.has_pair(l, r)) and map.pairs() == [pair]
+    and map == map.inverse().inverse() and map.compose(map.inverse()).map.size() == 1
+}
+
+fn main() -> u8 {
+$(for keys in "$@"; do echo "  if not works$keys { return 1 }"; done)
+  0
+}
+END
+  stet release
+  out/main
+}
+
+release_with "must not panic
+must terminate" '<Text, Int>(("ann", 1))' '<List<u8>, Price>(([1, 2], 1.50))'
+
+# The package's proofs don't go through for all of these types. A program that asks for no proofs
+# mustn't be made to repeat them, as it would be by a `must` line in twoway.stet.
+release_with "" '<Int?, Text?>((none, "ann"))' '<Bool, ()>((true, ()))' '<Tree, Int>((:leaf, 1))'
