@@ -101,8 +101,10 @@ std's claims about Set, and say nothing about how long a call takes.
 - Speed. test/scaling.stet checks that lookups, insertions, removals and batches of up to 130 changes
   are about as quick on a large map as on a small one. test/large.stet runs the map on a million
   pairs, and prints its times.
-- That a program which adds the package can be released, which test/importer.sh tries. One that says
-  `must not panic` can't be yet, since its release doesn't use this package's proof of that.
+- That a program which adds the package can be released, even if it says `must not panic` or
+  `must terminate`, which test/importer.sh tries. Under `must not panic`, a release repeats some of
+  the proofs for its own key types. Those fail for `()` and for a bare optional, so wrap an optional
+  key in a record.
 
 tests/model.tests compares the map with a plain list of pairs, and tests/sizes.tests tries every
 size up to 130 and a few in the thousands. None of the rules above rests on a check at run time.

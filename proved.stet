@@ -1,6 +1,9 @@
 // Laws about several calls. This file is only here for its proofs, and users can't import it.
 import ./twoway { Change, Composition, Pairs, TwoWayMap }
 
+// This covers the whole package. In twoway.stet, it would have every importer repeat the proofs.
+must not panic
+
 pub proof fn lookups_round_trip(map: TwoWayMap<Text, Int>, name: Text, code: Int) {
   claim if map.right_of(name) is some(partner) { map.left_of(partner) == name }
   claim if map.left_of(code) is some(partner) { map.right_of(partner) == code }

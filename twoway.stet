@@ -7,12 +7,11 @@ pub module
 
 part batch, composition, proofs/twoway
 
-must only panic explicitly
-
 // The keys at the same position in the two sets are partners. So each key is stored once, and there
-// is no second index that could disagree with the first.
+// is no second index that could disagree with the first. Their sizes are tied by a `where` and not
+// a claim, since that lets an importer's release see that each index is in range.
 pub type TwoWayMap<L: Key + Copy + Owned, R: Key + Copy + Owned> { lefts: Set<L>, rights: Set<R> }
-  claim @lefts.size == @rights.size
+  where lefts.size == rights.size
 
 // Maps are equal if they have the same pairs, in any order. Comparing the fields wouldn't do, since
 // two sets are equal however their keys are lined up.
@@ -25,7 +24,7 @@ TwoWayMap<L, R> is Equal {
     proof compare_sizes(other, self)
     if @size() != other.size() { return false }
     for at in 0..@size() {
-      if not other.has_pair(@left_at(at), @right_at(at)) { return false }
+      if not other.has_pair(@lefts.key_at(at), @rights.key_at(at)) { return false }
     }
 
     true
@@ -99,14 +98,14 @@ pub fn TwoWayMap.is_empty(self) -> Bool {
 pub fn TwoWayMap.right_of(self, left: L) -> read R? {
   from self
 
-  @right_at(try @lefts.position(left))
+  @rights.key_at(try @lefts.position(left))
 }
 
 // Returns the partner of a right key, or none if no pair has that key.
 pub fn TwoWayMap.left_of(self, right: R) -> read L? {
   from self
 
-  @left_at(try @rights.position(right))
+  @lefts.key_at(try @rights.position(right))
 }
 
 pub fn TwoWayMap.has_left(self, left: L) -> Bool {
@@ -127,7 +126,7 @@ pub fn TwoWayMap.has_pair(self, left: L, right: R) -> Bool {
   claim result == (@right_of(left) == right)
   claim result == (@left_of(right) == left)
 
-  @lefts.position(left) is some(at) and @right_at(at) == right
+  @lefts.position(left) is some(at) and @rights.key_at(at) == right
 }
 
 // Returns a copy of the pairs. They're in the order that they were added, except that removing or
@@ -168,7 +167,7 @@ pub Pairs<L, R> is Iterator {
 
     if @at >= @map.size() { return none }
     @at += 1
-    (@map.left_at(@at - 1), @map.right_at(@at - 1))
+    (@map.lefts.key_at(@at - 1), @map.rights.key_at(@at - 1))
   }
 }
 
@@ -296,29 +295,9 @@ pub fn TwoWayMap.inverse(take self) -> TwoWayMap<R, L> {
 }
 
 fn TwoWayMap.pair_at(self, at: Int) -> (L, R) {
-  proved require 0 <= at < @lefts.size
+  require 0 <= at < @lefts.size
 
-  (@left_at(at), @right_at(at))
-}
-
-// These two can't panic, as proved.stet shows. But an importer's release checks each index without
-// this package's claims, and is rejected unless the test is written out (see test/importer.sh).
-inline fn TwoWayMap.left_at(self, at: Int) -> read L {
-  from self
-  proved require 0 <= at < @lefts.size
-  claim result == @lefts.key_at(at)
-
-  if not (0 <= at < @lefts.size) { panic("each pair has a left key") }
-  @lefts.key_at(at)
-}
-
-inline fn TwoWayMap.right_at(self, at: Int) -> read R {
-  from self
-  proved require 0 <= at < @rights.size
-  claim result == @rights.key_at(at)
-
-  if not (0 <= at < @rights.size) { panic("each pair has a right key") }
-  @rights.key_at(at)
+  (@lefts.key_at(at), @rights.key_at(at))
 }
 
 fn TwoWayMap.push(edit self, take left: L, take right: R) {
@@ -335,7 +314,7 @@ fn TwoWayMap.push(edit self, take left: L, take right: R) {
 
 // Both sets move their last key into the gap, so that pair stays together.
 fn TwoWayMap.remove_at(edit self, at: Int) -> (L, R) {
-  proved require 0 <= at < @lefts.size
+  require 0 <= at < @lefts.size
   claim result == (old self).pair_at(at)
   claim @size() == (old self).size() - 1
   claim @pairs() == without_pair((old self).pairs(), result)
