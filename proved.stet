@@ -40,7 +40,8 @@ pub fn a_loop_visits_each_pair_once(map: TwoWayMap<Text, Int>) -> List<(Text, In
   visited
 }
 
-// These two don't use the definitions that `apply` is claimed by, so they'd catch a slip in those.
+// These three don't use the definitions that `apply` is claimed by, so they'd catch a slip in
+// those.
 
 pub fn two_keys_can_always_trade(edit map: TwoWayMap<Text, Int>, a: (Text, Int), b: (Text, Int)) {
   require map.has_pair(a.0, a.1) and map.has_pair(b.0, b.1)
@@ -65,6 +66,33 @@ pub fn a_bystander_keeps_its_partner(
   claim map.right_of(name) == code and map.left_of(code) == name
 
   _ = map.apply(changes)
+}
+
+// No change is dropped from a batch that's accepted. A key that it removes is left with no partner,
+// unless the same batch gives it one.
+pub fn an_accepted_batch_makes_each_change(
+  edit map: TwoWayMap<Text, Int>,
+  changes: [Change<Text, Int>],
+) {
+  claim if succeeds {
+    every change in changes {
+      match change {
+        :reassign_left(name, code) | :reassign_right(code, name) => map.has_pair(name, code)
+        :remove_left(name) => every code: Int {
+          if map.has_pair(name, code) { asks_for(changes, name, code) }
+        }
+        :remove_right(code) => every name: Text {
+          if map.has_pair(name, code) { asks_for(changes, name, code) }
+        }
+      }
+    }
+  }
+
+  _ = map.apply(changes)
+}
+
+spec fn asks_for(changes: [Change<Text, Int>], name: Text, code: Int) -> Bool {
+  changes.has(:reassign_left(name, code)) or changes.has(:reassign_right(code, name))
 }
 
 // No call panics or loops forever, and those that shouldn't copy the map allocate nothing. The keys
