@@ -7,6 +7,9 @@
   is refused. The last one doesn't win, since a batch's changes are simultaneous.
 - **Does "any two key types" include borrowed ones, such as Str?** Here it doesn't, so use Text. A
   refusal carries keys, and a failure can't hold a borrow.
+- **Should one function be able to pass on the refusals of maps with different key types?** Here it
+  can't, since a refusal holds its pairs as typed values. The alternative is one failure type that
+  holds them as text, which a caller could print but not act on.
 
 ## Rules that must always hold
 1. Looking up a key and then looking up its partner returns the original key, from either side.

@@ -44,6 +44,8 @@ fn main() {
 - A pair never collides with itself, so asking for one twice, or for one that's there, does no harm.
 - Pairs are listed in the order that they were added, except that when one leaves, the last moves
   into its place. `==` ignores the order. A map can be printed if its keys can.
+- If a key's type has a `where`, test outside input against it first, as with `Code.of(n)`. Looking
+  up a value that doesn't meet it panics, where std's Map would find nothing.
 - Lookups, insertions and removals take constant time on average, and a batch takes time in
   proportion to its own size. `inverse()` copies the map only if you go on using the original.
 
@@ -63,6 +65,7 @@ partner from a key that isn't being reassigned, remove that pair too:
 ## Refusals
 `Refused` has a list of `collisions`. Each has the `wanted` pair, and the `blocker` that shares a key
 with it. The blocker is a pair that stays in the map, or else the batch's first to ask for that key.
+Each collision holds its own copies of both pairs.
 
 A Stet function can't pass on both a `Refused<Text, Int>` and a `Refused<Int, Text>`. If yours uses
 maps of different types, catch one of the refusals and convert it, as the demo does.
@@ -74,7 +77,8 @@ maps of different types, catch one of the refusals and convert it, as the demo d
 - A refusing insertion fails exactly when another pair has one of its keys. It then names those
   pairs and changes nothing. Otherwise it adds its pair, and leaves the rest alone.
 - A batch is accepted exactly when its final state is one-to-one. The map is then that state, and
-  the result has exactly the pairs that left. Two keys can always trade partners.
+  the result has exactly the pairs that left. No change in it is dropped, and two keys can always
+  trade partners.
 - A refused batch changes nothing. It names every pair of its final state that collides, and no other.
 - `of_pairs` gives just the pairs that were listed, or names just those that collide.
 - A removal takes out that key's pair and no other.
@@ -86,16 +90,17 @@ maps of different types, catch one of the refusals and convert it, as the demo d
   a pair that the map already has as the `wanted` one.
 - Insertions and removals keep the order that's described above, and an insertion names the left
   key's pair first. The inverse and a composition keep the order of the maps that they came from.
-- Apart from printing, no call panics or loops forever, though one can run out of memory. Lookups,
-  removals, `==`, `iter()` and inverting a map that isn't used again allocate nothing.
+- Apart from printing, no call panics or loops forever, though one can run out of memory.
+- With Int keys, lookups, removals, `==`, `iter()` and inverting a map that isn't used again
+  allocate nothing. Removing a Text key does allocate, as does looking one up by a Str.
 
 ### Where the proofs stop
 The code is the same for all key types, but the proofs are checked for Text and Int keys. The last
-point is checked for Int keys alone, and the others are about calls that return. The proofs rely on
-std's claims about Set, and say nothing about how long a call takes.
+two points are checked for Int keys alone, and the others are about calls that return. The proofs
+rely on std's claims about Set, and say nothing about how long a call takes.
 
 ### What's only tested
-- Other key types, and printing.
+- Other key types, searching by a Str or a slice, and printing.
 - The order of the pairs after a batch or `of_pairs`, and of the pairs or collisions that they list.
 - Which of the colliding pairs a refused batch or `of_pairs` gives as the `blocker`.
 - Speed. test/scaling.stet checks that lookups, insertions, removals and batches of up to 130 changes
@@ -103,8 +108,9 @@ std's claims about Set, and say nothing about how long a call takes.
   pairs, and prints its times.
 - That a program which adds the package can be released, even if it says `must not panic` or
   `must terminate`, which test/importer.sh tries. Under `must not panic`, a release repeats some of
-  the proofs for its own key types. Those fail for `()` and for a bare optional, so wrap an optional
-  key in a record.
+  the proofs for its own key types. Those can fail for `()` and for a bare optional, so wrap an
+  optional key in a record.
 
-tests/model.tests compares the map with a plain list of pairs, and tests/sizes.tests tries every
-size up to 130 and a few in the thousands. None of the rules above rests on a check at run time.
+tests/model.tests compares the map with a plain list of pairs, tests/sizes.tests tries every size up
+to 130 and a few in the thousands, and tests/keys.tests tries borrowed and optional keys. None of
+the rules above rests on a check at run time.
