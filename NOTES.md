@@ -1,15 +1,11 @@
 # Notes
 
 ## Open questions
-- **Does a batch take a partner from a key that it doesn't mention?** SPEC.md doesn't say. Here it
-  doesn't: the batch is refused, unless it also removes or reassigns that key's pair.
-- **What if a batch gives one key two different partners?** Here that's a collision, and the batch
-  is refused. The last one doesn't win, since a batch's changes are simultaneous.
-- **Does "any two key types" include borrowed ones, such as Str?** Here it doesn't, so use Text. A
-  refusal carries keys, and a failure can't hold a borrow.
-- **Should one function be able to pass on the refusals of maps with different key types?** Here it
-  can't, since a refusal holds its pairs as typed values. The alternative is one failure type that
-  holds them as text, which a caller could print but not act on.
+- **Is a step legal if its old and new keys are the same,** as in "move ann from 1 to 1"? Here it
+  isn't, since a pair holds the key that it brings in. The refusal has (ann, 1) in its way.
+- **Are equal maps in different orders "the same input" to a plan?** Here they aren't, since keys
+  needn't have an order to sort by. Their plans can differ in the order within a kind of step, and in
+  which of a ring's keys goes to the spare.
 
 ## Rules that must always hold
 1. Looking up a key and then looking up its partner returns the original key, from either side.
@@ -21,11 +17,35 @@
 7. No result lists a pair twice, and no refusal names a collision twice.
 8. Maps are equal exactly when they have the same pairs, and a loop visits each pair once.
 9. The work of a lookup, an insertion, a removal or a batch doesn't grow with the map, on average.
+   Nor does that of planning a batch, or of carrying out steps, whether they're accepted or refused.
+10. Each step of a plan is legal in its turn, and the last leaves exactly the state that was asked for.
+11. A plan never touches a pair that's in both states, or leaves a left key that's in both without a
+    partner.
+12. Refused steps change nothing, not even the order. After accepted steps, their reverse is accepted
+    and brings back the same pairs.
 
 ## Other rules
+- A batch never takes a partner from a key that it doesn't mention. It's refused, unless it also
+  removes or reassigns that key's pair.
+- A batch that gives one key two different partners is refused, as a collision. The last one doesn't
+  win, since a batch's changes are simultaneous.
+- A key type can't be a borrowed one, such as Str, since a refusal carries keys.
+- A refusal holds its pairs as typed values, so one function can't pass on the refusals of maps with
+  different key types.
 - A batch takes pairs out, and hands them back, in the order that its changes first name their keys.
   It then adds the new pairs in the order that it first asks for them.
 - A refusal lists its collisions in the order that the wanted pairs were asked for. A wanted pair
   has at most two, with its left key's first.
 - The inverse keeps the map's order. A composition's joined pairs are in the first map's order, and
   the unmatched ones are in their own map's.
+- A step is legal if the map has the pair that it takes out, and no pair holds a key that it brings
+  in. A list with an illegal step is refused whole, with the first such step's position from 0, and
+  the missing pair or else the pairs then in its way, once each, with the left key's first.
+- A step orders the map's pairs as a removal and then an insertion would.
+- A plan moves each left key that's in both states and changes partner. It renames each right key
+  whose old partner isn't in the final state and whose new one wasn't in the first. It drops or adds
+  the other pairs that differ. Drops come first, then renames, moves and adds.
+- Each ring costs one extra move, to the spare. If there's a ring, and the spare is missing or is a
+  right key in either state, planning is refused with every ring's present pairs. In a ring's list,
+  each pair is waiting for the next one's right key, and the last for the first's.
+- Planning a batch that would be refused gives that same refusal, before any ring is judged.
