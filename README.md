@@ -37,6 +37,7 @@ fn main() {
 | `insert_or_displace(left, right)` | Adds a pair, and returns the pairs that were in its way: at most two, with the left key's first. |
 | `remove_left(left)`, `remove_right(right)` | Remove a key's pair, and return its partner, or none. |
 | `apply(changes)` | Makes a batch of changes at once, and returns the pairs that the map no longer has. Or it fails with `Refused`. |
+| `carry_out(steps)` | Takes single steps in turn, or fails with `IllegalStep`. |
 | `inverse()` | Returns a map with the sides exchanged. |
 | `compose(second)` | Joins each `(a, b)` with the second map's `(b, c)`. The result has a `map` of the `(a, c)` pairs, and each map's leftover pairs in `unmatched_first` and `unmatched_second`. |
 | `size()`, `is_empty()`, `pairs()`, `iter()` | Count the pairs, copy them to a List, or loop over them. |
@@ -69,6 +70,27 @@ Each collision holds its own copies of both pairs.
 
 A Stet function can't pass on both a `Refused<Text, Int>` and a `Refused<Int, Text>`. If yours uses
 maps of different types, catch one of the refusals and convert it, as the demo does.
+
+## Steps
+A map often mirrors a store that changes one row at a time, such as a table with two unique columns.
+A `Step` is one such change. It can be printed if its keys can.
+
+| Step | What it does |
+|-|-|
+| `:drop(left, right)` | Takes the pair out. |
+| `:rename(right, old_left, new_left)` | The right key goes from one left key to another. |
+| `:move(left, old_right, new_right)` | The left key goes from one right key to another. |
+| `:add(left, right)` | Puts the pair in. |
+
+A step is legal if the map has the pair that it takes out, and no pair holds a key that it brings in.
+So it's illegal to add a pair that's already there, or to move a key to the partner that it has.
+
+`carry_out(steps)` takes each step in its turn, and orders the pairs as a removal and then an
+insertion would. If one is illegal, nothing changes, and it fails with `IllegalStep`. That has the
+first such step's `position`, from 0, and its `obstacle`: `:missing(pair)`, or else
+`:in_the_way(pairs)`, with the left key's first.
+
+`reverse_steps(steps)` returns the steps that undo a list, last first.
 
 ## What's proved
 - Looking up a key and then its partner returns the original key, from either side.
