@@ -37,6 +37,7 @@ fn main() {
 | `insert_or_displace(left, right)` | Adds a pair, and returns the pairs that were in its way: at most two, with the left key's first. |
 | `remove_left(left)`, `remove_right(right)` | Remove a key's pair, and return its partner, or none. |
 | `apply(changes)` | Makes a batch of changes at once, and returns the pairs that the map no longer has. Or it fails with `Refused`. |
+| `plan_to(target)` | Returns the single steps that lead to another map, or fails with `NeedsSpare`. |
 | `carry_out(steps)` | Takes single steps in turn, or fails with `IllegalStep`. |
 | `inverse()` | Returns a map with the sides exchanged. |
 | `compose(second)` | Joins each `(a, b)` with the second map's `(b, c)`. The result has a `map` of the `(a, c)` pairs, and each map's leftover pairs in `unmatched_first` and `unmatched_second`. |
@@ -91,6 +92,19 @@ first such step's `position`, from 0, and its `obstacle`: `:missing(pair)`, or e
 `:in_the_way(pairs)`, with the left key's first.
 
 `reverse_steps(steps)` returns the steps that undo a list, last first.
+
+## Plans
+`plan_to(target)` works out legal steps that lead to the target, and changes nothing.
+- A left key in both states moves if its partner differs.
+- If a right key's old partner isn't in the final state, and its new partner wasn't in the first,
+  that's one rename.
+- The other pairs that go are dropped, and the others that come are added.
+
+Drops come first, then renames, moves and adds. The same pairs in the same order always give the same
+plan.
+
+Moves that wait on each other in a circle, as in a trade, are a *ring*. If there is one, planning
+fails with `NeedsSpare`, whose `rings` lists each ring's present pairs.
 
 ## What's proved
 - Looking up a key and then its partner returns the original key, from either side.
