@@ -37,7 +37,7 @@ fn main() {
 | `insert_or_displace(left, right)` | Adds a pair, and returns the pairs that were in its way: at most two, with the left key's first. |
 | `remove_left(left)`, `remove_right(right)` | Remove a key's pair, and return its partner, or none. |
 | `apply(changes)` | Makes a batch of changes at once, and returns the pairs that the map no longer has. Or it fails with `Refused`. |
-| `plan_to(target)` | Returns the single steps that lead to another map, or fails with `NeedsSpare`. |
+| `plan_to(target, spare)` | Returns the single steps that lead to another map, or fails with `NeedsSpare`. |
 | `carry_out(steps)` | Takes single steps in turn, or fails with `IllegalStep`. |
 | `inverse()` | Returns a map with the sides exchanged. |
 | `compose(second)` | Joins each `(a, b)` with the second map's `(b, c)`. The result has a `map` of the `(a, c)` pairs, and each map's leftover pairs in `unmatched_first` and `unmatched_second`. |
@@ -103,8 +103,11 @@ first such step's `position`, from 0, and its `obstacle`: `:missing(pair)`, or e
 Drops come first, then renames, moves and adds. The same pairs in the same order always give the same
 plan.
 
-Moves that wait on each other in a circle, as in a trade, are a *ring*. If there is one, planning
-fails with `NeedsSpare`, whose `rings` lists each ring's present pairs.
+Moves that wait on each other in a circle, as in a trade, are a *ring*. For those, offer one spare
+right key, as in `plan_to(target, spare: -1)`. One of each ring's left keys moves to the spare, and
+later to its new partner, so each ring costs one extra move. If there's a ring, and the spare is
+missing or is a right key in either state, planning fails with `NeedsSpare`, whose `rings` lists each
+ring's present pairs. With no ring, the spare is ignored.
 
 ## What's proved
 - Looking up a key and then its partner returns the original key, from either side.

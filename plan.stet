@@ -1,7 +1,8 @@
 part of twoway
 
-// The failure of a plan whose moves wait on each other in circles. Each ring lists its present
-// pairs. Each of those is waiting for the next one's right key, and the last for the first's.
+// The failure of a plan whose moves wait on each other in circles, and that has no unused spare
+// key. Each ring lists its present pairs. Each of those is waiting for the next one's right key,
+// and the last for the first's.
 pub data NeedsSpare<L: Owned, R: Owned> { rings: List<List<(L, R)>> }
 
 NeedsSpare<L: Shown + Owned, R: Shown + Owned> is Shown {
@@ -12,14 +13,22 @@ NeedsSpare<L: Shown + Owned, R: Shown + Owned> is Shown {
 
 // Returns legal steps that lead from this map to the target: drops, then renames, moves and adds.
 // The work is in proportion to the two maps.
-pub fn TwoWayMap.plan_to(self, target: TwoWayMap<L, R>) -> List<Step<L, R>> fails NeedsSpare<L, R> {
+//
+// Moves that wait on each other in a ring need a `spare` right key that neither map has. One of the
+// ring's left keys holds it while the others move. If there's no ring, the spare is ignored.
+pub fn TwoWayMap.plan_to(self, target: TwoWayMap<L, R>, spare: R? = none) -> List<Step<L, R>>
+    fails NeedsSpare<L, R> {
   var steps = List<Step<L, R>>()
   @plan_drops(target, edit steps)
   @plan_renames(target, edit steps)
 
   var waiting = @movers(target)
   plan_chains(target, edit waiting, edit steps)
-  if not waiting.is_empty() { fail NeedsSpare { rings: @list_rings(target, waiting) } }
+  if spare is some(key) and not @has_right(key) and not target.has_right(key) {
+    @plan_rings(target, key, waiting, edit steps)
+  } else if not waiting.is_empty() {
+    fail NeedsSpare { rings: @list_rings(target, waiting) }
+  }
 
   @plan_adds(target, edit steps)
   steps
@@ -75,6 +84,23 @@ fn plan_chains<L: Key + Copy + Owned, R: Key + Copy + Owned>(
 ) {
   for (_, right) in target.iter() {
     if not waiting.has_right(right) { pass_on(right, target, edit waiting, edit steps) }
+  }
+}
+
+// Moving one pair of a ring to the spare leaves a chain, which ends by freeing the spare again.
+fn TwoWayMap.plan_rings(
+  self,
+  target: TwoWayMap<L, R>,
+  spare: R,
+  take waiting: TwoWayMap<L, R>,
+  edit steps: List<Step<L, R>>,
+) {
+  for (left, right) in @iter() {
+    if waiting.has_left(left) {
+      steps.push(:move(left, right, spare))
+      _ = waiting.insert_or_displace(left, spare)
+      pass_on(right, target, edit waiting, edit steps)
+    }
   }
 }
 

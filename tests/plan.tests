@@ -5,7 +5,7 @@ type Codes = TwoWayMap<Text, Int>
 test "a chain of moves starts at the end that's free" {
   var codes = Codes.of_pairs([("ann", 1), ("bob", 2), ("cy", 3)])
   target = Codes.of_pairs([("ann", 2), ("bob", 3), ("cy", 4)])
-  plan = codes.plan_to(target)
+  plan = codes.plan_to(target, spare: each(none, some(2)))
   expect plan == [:move("cy", 3, 4), :move("bob", 2, 3), :move("ann", 1, 2)]
   expect codes.pairs() == [("ann", 1), ("bob", 2), ("cy", 3)]
   codes.carry_out(plan)
@@ -40,9 +40,26 @@ fn five_in_two_rings() -> Codes {
   Codes.of_pairs([("a", 2), ("b", 1), ("c", 4), ("d", 5), ("e", 3)])
 }
 
-test "rings are refused, each with its present pairs" {
+test "one spare serves every ring, for one extra move each" {
+  var codes = five()
+  plan = codes.plan_to(five_in_two_rings(), spare: 0)
+  expect plan.size == 7 and plan.all(step => step is :move(_, _, _))
+  expect plan.count(step => step is :move(_, _, 0)) == 2
+  codes.carry_out(plan)
+  expect codes == five_in_two_rings()
+}
+
+test "a spare that only the target has won't do" {
+  codes = Codes.of_pairs([("ann", 1), ("bob", 2)])
+  target = Codes.of_pairs([("ann", 2), ("bob", 1), ("cy", 9)])
+  expect codes.plan_to(target, spare: 9) fails NeedsSpare { rings: [[("ann", 1), ("bob", 2)]] }
+  expect codes.plan_to(target, spare: 8)
+    == [:move("ann", 1, 8), :move("bob", 2, 1), :move("ann", 8, 2), :add("cy", 9)]
+}
+
+test "without an unused spare, rings are refused, each with its present pairs" {
   (codes, target) = (five(), five_in_two_rings())
-  expect codes.plan_to(target) fails NeedsSpare {
+  expect codes.plan_to(target, spare: each(none, some(5))) fails NeedsSpare {
     rings: [[("a", 1), ("b", 2)], [("c", 3), ("d", 4), ("e", 5)]],
   }
 }

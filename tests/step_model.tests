@@ -1,15 +1,15 @@
 // Compares steps with a plain list of pairs, which is searched from the start.
 import twoway { IllegalStep, Obstacle, Step, TwoWayMap, reverse_steps }
 
-type Pair = (Int, Int)
-type Steps = List<Step<Int, Int>>
+pub type Pair = (Int, Int)
+pub type Steps = List<Step<Int, Int>>
 
-fn map_of(pairs: [Pair]) -> TwoWayMap<Int, Int> {
+pub fn map_of(pairs: [Pair]) -> TwoWayMap<Int, Int> {
   TwoWayMap.of_pairs(pairs) catch _ { panic("they collide") }
 }
 
 // Takes a step in the list, or else returns why it's illegal.
-fn take_step(edit model: List<Pair>, step: Step<Int, Int>) -> Obstacle<Int, Int>? {
+pub fn take_step(edit model: List<Pair>, step: Step<Int, Int>) -> Obstacle<Int, Int>? {
   var leaving: Pair? = none, arriving: Pair? = none, blockers = List<Pair>()
   match step {
     :drop(left, right) => leaving = (left, right)

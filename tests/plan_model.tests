@@ -1,0 +1,143 @@
+// Judges plans by the rules for them, which are worked out here on plain lists of pairs.
+import random
+import twoway { NeedsSpare, Step }
+import ./step_model { Pair, Steps, map_of, take_step }
+
+fn right_of(pairs: [Pair], left: Int) -> Int? { pairs.first_where(pair => pair.0 == left)?.1 }
+
+fn left_of(pairs: [Pair], right: Int) -> Int? { pairs.first_where(pair => pair.1 == right)?.0 }
+
+// The steps that the two states call for, in no particular order and with every move made directly.
+fn direct_steps(first: [Pair], final: [Pair]) -> Steps {
+  var steps = Steps(), renamed = List<Int>()
+  for (left, right) in first {
+    if right_of(final, left) is some(new_right) {
+      if new_right != right { steps.push(:move(left, right, new_right)) }
+    } else if left_of(final, right) is some(new_left) and right_of(first, new_left) is none {
+      steps.push(:rename(right, left, new_left))
+      renamed.push(right)
+    } else {
+      steps.push(:drop(left, right))
+    }
+  }
+
+  for (left, right) in final {
+    if right_of(first, left) is none and not renamed.has(right) { steps.push(:add(left, right)) }
+  }
+
+  steps
+}
+
+// Follows who waits for whom, and returns the pairs on the way if that leads back to the start.
+fn ring_from(first: [Pair], final: [Pair], start: Pair) -> List<Pair>? {
+  var ring: List<Pair> = [start], pair = start
+  loop {
+    wanted = try right_of(final, pair.0)
+    pair = (try left_of(first, wanted), wanted)
+    if pair == start {
+      return if ring.size > 1 { ring } else { none }
+    }
+
+    ring.push(pair)
+  }
+}
+
+fn rings_of(first: [Pair], final: [Pair]) -> List<List<Pair>> {
+  var rings = List<List<Pair>>()
+  for pair in first {
+    if ring_from(first, final, pair) is some(ring) and not rings.any(seen => seen.has(pair)) {
+      rings.push(ring)
+    }
+  }
+
+  rings
+}
+
+table rank(step: Step<Int, Int>) -> Int {
+  :drop(_, _)      => 0
+  :rename(_, _, _) => 1
+  :move(_, _, _)   => 2
+  :add(_, _)       => 3
+}
+
+fn expect_plan(
+  first: [Pair],
+  final: [Pair],
+  spare: Int?,
+  make_plan: fn() -> Steps fails NeedsSpare<Int, Int>,
+) {
+  rings = rings_of(first, final)
+  has_spare = spare is some(key) and left_of(first, key) is none and left_of(final, key) is none
+  plan = make_plan() catch refused {
+    expect not rings.is_empty() and not has_spare and refused.rings == rings
+    return
+  }
+
+  expect rings.is_empty() or has_spare
+  expect plan == make_plan() and plan.map(step => rank(step)).is_sorted()
+
+  // In each ring, the earliest left key goes by way of the spare.
+  var expected = direct_steps(first, final)
+  for ring in rings {
+    key = spare else panic("there's no spare")
+    (left, right) = ring[0]
+    new_right = right_of(final, left) else panic("it's in a ring")
+    expected.retain(step => step != :move(left, right, new_right))
+    expected += [:move(left, right, key), :move(left, key, new_right)]
+  }
+
+  expect plan.size == expected.size and expected.all(step => plan.has(step))
+
+  var model = copy first
+  for step in plan {
+    expect take_step(edit model, step) is none
+    expect first.all(pair => model.has(pair) or not final.has(pair))
+    expect first.all(pair => right_of(model, pair.0) is not none or right_of(final, pair.0) is none)
+  }
+
+  expect model.sorted() == final.sorted()
+}
+
+fn expect_plan_to(first: [Pair], final: [Pair], spare: Int?) {
+  expect_plan(first, final, spare, () => map_of(first).plan_to(map_of(final), spare))
+}
+
+// Every one-to-one list whose keys are below `limit`, in the order of its left keys.
+fn all_states(limit: Int) -> List<List<Pair>> {
+  var states: List<List<Pair>> = [[]]
+  for left in 0..limit {
+    for state in copy states {
+      for right in 0..limit {
+        if left_of(state, right) is none { states.push(state + [(left, right)]) }
+      }
+    }
+  }
+
+  states
+}
+
+// Four keys on a side allow 209 states. The spare 0 is in neither, one or both of any two.
+test "every plan between two small maps follows the rules" {
+  spare = each(none, some(0), some(9))
+  states = all_states(4)
+  for first in states {
+    for final in states { expect_plan_to(first, final, spare) }
+  }
+}
+
+// A shuffle gives long rings, and the pairs that are left out break some of them into chains.
+test "plans between shuffled maps follow the rules" (seed: u64, size: u8, spare: u8?) {
+  var rng = random.new(seed)
+  count = Int(size % 24)
+  (first, final) = (shuffled(edit rng, count), shuffled(edit rng, count))
+  expect_plan_to(first, final, spare.map(key => Int(key)))
+}
+
+fn shuffled(edit rng: random.Rng, count: Int) -> List<Pair> {
+  var rights = List.filled_by(count, n => n)
+  rng.shuffle(edit rights)
+  var pairs = List<Pair>.filled_by(count, n => (n, rights[n]))
+  rng.shuffle(edit pairs)
+  pairs.truncate(max(count - rng.below(4), 0))
+  pairs
+}
