@@ -48,5 +48,6 @@
 - Each ring costs one extra move, to the spare. If there's a ring, and the spare is missing or is a
   right key in either state, planning is refused with every ring's present pairs. In a ring's list,
   each pair is waiting for the next one's right key, and the last for the first's.
-- Rings are taken in the map's order. Each one's earliest pair is listed first, or goes to the spare.
+- Rings are taken in the map's order, or for a batch in the order that it takes pairs out. Each
+  ring's earliest pair is listed first, or goes to the spare.
 - Planning a batch that would be refused gives that same refusal, before any ring is judged.

@@ -38,6 +38,7 @@ fn main() {
 | `remove_left(left)`, `remove_right(right)` | Remove a key's pair, and return its partner, or none. |
 | `apply(changes)` | Makes a batch of changes at once, and returns the pairs that the map no longer has. Or it fails with `Refused`. |
 | `plan_to(target, spare)` | Returns the single steps that lead to another map, or fails with `NeedsSpare`. |
+| `plan_batch(changes, spare)` | Returns the steps that lead to a batch's final state, or fails with `Refused` or `NeedsSpare`. |
 | `carry_out(steps)` | Takes single steps in turn, or fails with `IllegalStep`. |
 | `inverse()` | Returns a map with the sides exchanged. |
 | `compose(second)` | Joins each `(a, b)` with the second map's `(b, c)`. The result has a `map` of the `(a, c)` pairs, and each map's leftover pairs in `unmatched_first` and `unmatched_second`. |
@@ -94,7 +95,9 @@ first such step's `position`, from 0, and its `obstacle`: `:missing(pair)`, or e
 `reverse_steps(steps)` returns the steps that undo a list, last first.
 
 ## Plans
-`plan_to(target)` works out legal steps that lead to the target, and changes nothing.
+`plan_to(target)` works out legal steps that lead to the target, and `plan_batch(changes)` those that
+lead to a batch's final state. Neither changes the map. A batch that `apply` would refuse gets that
+same refusal, before anything else is judged.
 - A left key in both states moves if its partner differs.
 - If a right key's old partner isn't in the final state, and its new partner wasn't in the first,
   that's one rename.

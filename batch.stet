@@ -53,12 +53,19 @@ pub fn TwoWayMap.apply(edit self, changes: [Change<L, R>]) -> List<(L, R)> fails
       and every each in collisions { not before.has_pair(each.wanted.0, each.wanted.1) }
   }
 
+  (wanted, leaving) = @judge(changes)
+  @exchange(wanted, leaving)
+  leaving.into_list()
+}
+
+// Returns the pairs that a batch asks for and those that it takes out, or else refuses it.
+fn TwoWayMap.judge(self, changes: [Change<L, R>]) -> (Set<(L, R)>, Set<(L, R)>)
+    fails Refused<L, R> {
   wanted = requested_pairs(changes)
   leaving = @leaving_pairs(changes, wanted)
   collisions = @find_collisions(wanted, leaving)
   if not collisions.is_empty() { fail Refused { collisions } }
-  @exchange(wanted, leaving)
-  leaving.into_list()
+  (wanted, leaving)
 }
 
 fn requested_pairs<L: Key + Copy + Owned, R: Key + Copy + Owned>(

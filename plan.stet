@@ -34,6 +34,28 @@ pub fn TwoWayMap.plan_to(self, target: TwoWayMap<L, R>, spare: R? = none) -> Lis
   steps
 }
 
+// Plans the steps to a batch's final state, as plan_to does. A batch that `apply` would refuse gets
+// the same refusal. The work depends on the size of the batch, and not of the map.
+pub fn TwoWayMap.plan_batch(self, changes: [Change<L, R>], spare: R? = none) -> List<Step<L, R>>
+    fails Refused<L, R> | NeedsSpare<L, R> {
+  (wanted, leaving) = @judge(changes)
+
+  // The pairs that stay share no key with those that go or come, so they only matter to the spare.
+  going = @pairs_among(leaving, is_present: true)
+  coming = @pairs_among(wanted, is_present: false)
+  going.plan_to(coming, if spare is some(key) and @has_right(key) { none } else { spare })
+}
+
+// Makes a map of those of the pairs that this map has, or else of those that it doesn't.
+fn TwoWayMap.pairs_among(self, pairs: Set<(L, R)>, is_present: Bool) -> TwoWayMap<L, R> {
+  var map = TwoWayMap<L, R>.new()
+  for (left, right) in pairs {
+    if @has_pair(left, right) == is_present { _ = map.insert_or_displace(left, right) }
+  }
+
+  map
+}
+
 // Whether a right key's old partner isn't in the target, and its new one isn't in this map.
 fn TwoWayMap.is_renamed(self, target: TwoWayMap<L, R>, right: R) -> Bool {
   @left_of(right) is some(old_left)

@@ -1,6 +1,6 @@
 // A caller's key isn't always of the map's own key type. It may be a Str for a Text, a slice for a
 // List, or a plain value for an optional. These tests give such keys to every call that takes one.
-import twoway { TwoWayMap }
+import twoway { NeedsSpare, TwoWayMap }
 
 // With so few keys, the ones that are asked for are often there.
 type Small = Int where 0 <= it < 4
@@ -53,4 +53,24 @@ test "none is a key like any other, and a partner that's none is still found" {
   expect map.has_left(none) and map.has_right(1) and not map.has_left(1) and not map.has_right(2)
   expect map.has_pair(2, none) and not map.has_pair(none, none) and not map.has_pair(3, none)
   expect map.remove_left(2) is some(none) and map.remove_right(1) is some(none) and map.is_empty()
+}
+
+test "none can be planned for like any other key, and can be the spare" {
+  var map = TwoWayMap<Int?, Int?>.of_pairs([(none, 1), (2, 3)])
+  traded = TwoWayMap<Int?, Int?>.of_pairs([(none, 3), (2, 1)])
+  expect map.plan_to(traded) fails NeedsSpare { rings: [[(none, 1), (2, 3)]] }
+  plan = map.plan_to(traded, spare: some(none))
+  expect plan == [:move(none, 1, none), :move(2, 3, 1), :move(none, none, 3)]
+  expect map.plan_batch([:reassign_left(none, 3), :reassign_left(2, 1)], some(none)) == plan
+
+  map.carry_out(plan + [:move(2, 1, none)])
+  expect map.plan_batch([:reassign_left(none, none), :reassign_left(2, 3)]) fails NeedsSpare {
+    rings: [[(none, 3), (2, none)]],
+  }
+}
+
+test "a spare can be borrowed" {
+  map = TwoWayMap<Int, Text>.of_pairs([(1, "x"), (2, "y")])
+  traded = TwoWayMap<Int, Text>.of_pairs([(1, "y"), (2, "x")])
+  expect map.plan_to(traded, spare: word(2))[0] == :move(1, "x", "ab")
 }

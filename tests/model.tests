@@ -48,7 +48,7 @@ fn widened(change: Change<Name, Code>) -> Change<Int, Int> {
   }
 }
 
-fn final_state(model: [Pair], changes: [Change<Int, Int>]) -> List<Pair> {
+pub fn final_state(model: [Pair], changes: [Change<Int, Int>]) -> List<Pair> {
   var kept = copy model, added = List<Pair>()
   for change in changes {
     match change {
@@ -90,7 +90,7 @@ fn collisions_of(model: [Pair], changes: [Change<Int, Int>]) -> List<Collision<I
 }
 
 // The pairs that leave, in the order that the batch first names one of their keys.
-fn leavers(model: [Pair], changes: [Change<Int, Int>]) -> List<Pair> {
+pub fn leavers(model: [Pair], changes: [Change<Int, Int>]) -> List<Pair> {
   final = final_state(model, changes)
   var leaving = List<Pair>()
   for change in changes {

@@ -1,4 +1,4 @@
-import twoway { NeedsSpare, TwoWayMap, reverse_steps }
+import twoway { Change, Collision, NeedsSpare, Refused, TwoWayMap, reverse_steps }
 
 type Codes = TwoWayMap<Text, Int>
 
@@ -72,4 +72,35 @@ test "a refusal for rings can be printed" {
     `the ring [("a", 1), ("b", 2)] needs an unused spare key`,
     `the ring [("c", 3), ("d", 4), ("e", 5)] needs an unused spare key`,
   ]
+}
+
+fn two() -> Codes { Codes.of_pairs([("ann", 1), ("bob", 2)]) }
+
+test "a batch is planned to its final state" {
+  codes = two()
+  expect codes.plan_batch([:reassign_left("ann", 2), :remove_right(2)])
+    == [:drop("bob", 2), :move("ann", 1, 2)]
+  expect codes.plan_batch([:reassign_right(1, "amy")]) == [:rename(1, "ann", "amy")]
+  expect codes.plan_batch([:remove_left("ann"), :reassign_left("ann", 1)]) == []
+}
+
+fn trade() -> List<Change<Text, Int>> { [:reassign_left("ann", 2), :reassign_left("bob", 1)] }
+
+test "a batch that collides gets its usual refusal, even if it has a ring too" {
+  codes = two()
+  expect codes.plan_batch([:reassign_left("ann", 2)]) fails Refused {
+    collisions: [Collision { wanted: ("ann", 2), blocker: ("bob", 2) }],
+  }
+
+  expect codes.plan_batch(trade() + [:reassign_left("cy", 1)]) fails Refused {
+    collisions: [Collision { wanted: ("cy", 1), blocker: ("bob", 1) }],
+  }
+}
+
+test "a batch's spare can't belong to a pair that the batch leaves alone" {
+  codes = five()
+  changes: List<Change<Text, Int>> = [:reassign_left("a", 2), :reassign_left("b", 1)]
+  expect codes.plan_batch(changes, spare: 5) fails NeedsSpare { rings: [[("a", 1), ("b", 2)]] }
+  expect codes.plan_batch(changes, spare: 6)
+    == [:move("a", 1, 6), :move("b", 2, 1), :move("a", 6, 2)]
 }

@@ -1,6 +1,7 @@
 // Judges plans by the rules for them, which are worked out here on plain lists of pairs.
 import random
-import twoway { NeedsSpare, Step }
+import twoway { Change, NeedsSpare, Refused, Step }
+import ./model { final_state, leavers }
 import ./step_model { Pair, Steps, map_of, take_step }
 
 fn right_of(pairs: [Pair], left: Int) -> Int? { pairs.first_where(pair => pair.0 == left)?.1 }
@@ -140,4 +141,48 @@ fn shuffled(edit rng: random.Rng, count: Int) -> List<Pair> {
   rng.shuffle(edit pairs)
   pairs.truncate(max(count - rng.below(4), 0))
   pairs
+}
+
+fn expect_plan_batch(start: [Pair], changes: [Change<Int, Int>], spare: Int?) {
+  map = map_of(start)
+  var applied = copy map
+  _ = applied.apply(changes) catch refused {
+    expect map.plan_batch(changes, spare) fails Refused { collisions }
+      and collisions == refused.collisions
+    return
+  }
+
+  // A batch's rings are taken in the order that it takes their pairs out.
+  leaving = leavers(start, changes)
+  first = leaving + start.filter(pair => not leaving.has(pair))
+  expect_plan(first, final_state(start, changes), spare, () => {
+    map.plan_batch(changes, spare) catch Refused(_) { panic("apply accepted it") }
+  })
+}
+
+// The spares are in neither state, in a pair that a change can reach, and in one that none can.
+test "every plan for a batch of three changes follows the rules" {
+  spare = each(none, some(9), some(2), some(7))
+  start = List<Pair>.filled_by(each(2, 3), n => (n, n)) + [(7, 7)]
+  var all = List<Change<Int, Int>>()
+  for a in 0..3 {
+    all += [:remove_left(a), :remove_right(a)]
+    for b in 0..3 { all += [:reassign_left(a, b), :reassign_right(a, b)] }
+  }
+
+  for a in all {
+    for b in all {
+      for c in all { expect_plan_batch(start, [a, b, c], spare) }
+    }
+  }
+}
+
+test "plans for batches that shuffle a map follow the rules" (seed: u64, size: u8, spare: u8?) {
+  var rng = random.new(seed)
+  count = Int(size % 24)
+  (first, final) = (shuffled(edit rng, count), shuffled(edit rng, count))
+  var changes = first.map(pair => Change<Int, Int>.remove_right(pair.1))
+    + final.map(pair => Change<Int, Int>.reassign_left(pair.0, pair.1))
+  rng.shuffle(edit changes)
+  expect_plan_batch(first + [(30, 30)], changes, spare.map(key => Int(key)))
 }
