@@ -50,7 +50,8 @@ fn main() {
 - If a key's type has a `where`, test outside input against it first, as with `Code.of(n)`. Looking
   up a value that doesn't meet it panics, where std's Map would find nothing.
 - Lookups, insertions and removals take constant time on average, and a batch takes time in
-  proportion to its own size. `inverse()` copies the map only if you go on using the original.
+  proportion to its own size. So do `plan_batch` and `carry_out`, while `plan_to` takes time in
+  proportion to the two maps. `inverse()` copies the map only if you go on using the original.
 
 ## Batches
 | Change | What it asks for |

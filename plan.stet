@@ -135,6 +135,8 @@ fn pass_on<L: Key + Copy + Owned, R: Key + Copy + Owned>(
 ) {
   var free = first
   while target.left_of(free) is some(left) and waiting.remove_left(left) is some(freed) {
+    decreases waiting.size()
+
     steps.push(:move(left, freed, free))
     free = freed
   }
@@ -163,6 +165,8 @@ fn take_ring<L: Key + Copy + Owned, R: Key + Copy + Owned>(
 ) -> List<(L, R)> {
   var ring = List<(L, R)>(), next: R? = first
   while next is some(right) and waiting.remove_right(right) is some(left) {
+    decreases waiting.size()
+
     ring.push((left, right))
     next = target.right_of(left)
   }

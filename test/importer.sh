@@ -16,7 +16,7 @@ cat > src/main.stet << 'END'
 must not panic
 must terminate
 
-import local/twoway { TwoWayMap }
+import local/twoway { TwoWayMap, reverse_steps }
 
 data Seat { row: Char, number: u8 }
 type Guest = named(Text) | party(List<Text>)
@@ -36,6 +36,12 @@ fn main() {
   Console.print("{seating.iter().count()} {seating.iter().map(((_, seat)) => Int(seat.number))}")
   Console.print("{seating.iter().all(((guest, seat)) => seating.has_pair(guest, seat))}")
   Console.print("{seating == seating.inverse().inverse()} {seating}")
+  first = TwoWayMap<Guest, Seat>.of_pairs([(ann, a1), (band, a2)])
+  _ = seating.plan_to(first) catch refused { Console.print("{refused.rings.size}") }
+  plan = seating.plan_to(first, spare: Seat { row: 'Z', number: 9 })
+  seating.carry_out(plan.last_items(2)) catch illegal { Console.print("{illegal}") }
+  seating.carry_out(plan + reverse_steps(plan))
+  Console.print("{seating.plan_batch([:remove_left(ann)])}")
   Console.print("{seating.remove_left(ann) == a2} {seating.remove_right(a1) == band}")
 }
 END
@@ -52,6 +58,9 @@ true
 2 [2, 1]
 true
 true TwoWayMap [(named("ann"), Seat { row: 'A', number: 2 }), (party(["bob", "cy"]), Seat { row: 'A', number: 1 })]
+1
+step 0 is illegal, with [(named("ann"), Seat { row: 'A', number: 2 })] in the way
+[drop (named("ann"), Seat { row: 'A', number: 2 })]
 true true
 END
 
@@ -61,7 +70,7 @@ release_with() {
   shift
   cat > src/main.stet << END
 $lines
-import local/twoway { TwoWayMap }
+import local/twoway { TwoWayMap, reverse_steps }
 
 pub type Price = Decimal(2)
 pub type Tree = leaf | node(List<Tree>)
@@ -75,6 +84,12 @@ fn works<L: Key + Copy + Owned, R: Key + Copy + Owned>(pair: (L, R)) -> Bool {
   if gone != [pair] or not map.is_empty() or map.insert_or_displace(left, right) != [] {
     return false
   }
+
+  plan = map.plan_batch([:remove_left(left)], spare: some(right)) catch _ { return false }
+  map.carry_out(plan) catch _ { return false }
+  back = map.plan_to(TwoWayMap.of_pairs([pair])) catch _ { return false }
+  if back != reverse_steps(plan) { return false }
+  map.carry_out(back) catch _ { return false }
 
   map.right_of(left) == right and map.left_of(right) == left
     and map.has_left(left) and map.has_right(right)

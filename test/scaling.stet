@@ -1,7 +1,7 @@
 // Checks that a call on a few keys does no work for the rest of the map, by timing it on a small
 // map and on one that's 500 times as large. Each time is the best of several, so a busy machine
 // doesn't matter, and nor does a table that grows now and then.
-import twoway { Change, TwoWayMap }
+import twoway { Change, Step, TwoWayMap, reverse_steps }
 
 type Codes = TwoWayMap<Text, Int>
 type Batch = List<Change<Text, Int>>
@@ -61,6 +61,37 @@ fn Maps.compare_batches(edit self, size: Int) {
   @compare("a refused batch of {size + 1}", codes => count_leaving(edit codes, colliding) is none)
 }
 
+// Plans a batch, carries it out and rolls it back. Returns the number of steps, or none if refused.
+fn count_steps(edit codes: Codes, batch: Batch, spare: Int?) -> Int? {
+  plan = codes.plan_batch(batch, spare) catch _ { return none }
+  codes.carry_out(plan) catch _ { return none }
+  codes.carry_out(reverse_steps(plan)) catch _ { return none }
+  plan.size
+}
+
+fn Maps.compare_plans(edit self, size: Int) {
+  ring = Batch.filled_by(size, n => :reassign_left(name(n), (n + 1) % size))
+  for (kind, batch, steps) in [
+    ("drops", Batch.filled_by(size, n => :remove_left(name(n))), size),
+    ("renames", Batch.filled_by(size, n => :reassign_right(n, name(-1 - n))), size),
+    ("moves", Batch.filled_by(size, n => :reassign_left(name(n), n - 1)), size),
+    ("adds", Batch.filled_by(size, n => :reassign_left(name(-1 - n), -1 - n)), size),
+    ("in a ring", ring, size + 1),
+  ] {
+    @compare("a plan of {size} {kind}", codes => count_steps(edit codes, batch, -1) == steps)
+  }
+
+  @compare("a refused ring of {size}", codes => count_steps(edit codes, ring, 999) is none)
+  colliding = ring + [:reassign_left("nobody", 999)]
+  @compare("a colliding plan of {size}", codes => count_steps(edit codes, colliding, -1) is none)
+
+  steps = List<Step<Text, Int>>.filled_by(size, n => :drop(name(n), n)) + [:add("nobody", 999)]
+  @compare("{size} steps and an illegal one", codes => {
+    codes.carry_out(steps) catch illegal { return illegal.position == size }
+    false
+  })
+}
+
 fn main() {
   var maps = Maps { small: codes_of(1000), large: codes_of(500_000) }
   maps.compare("finding keys", codes => {
@@ -96,4 +127,5 @@ fn main() {
   })
 
   for size in 0..=130 { maps.compare_batches(size) }
+  for size in 2..=130 { maps.compare_plans(size) }
 }
