@@ -1,5 +1,5 @@
 // Laws about several calls. This file is only here for its proofs, and users can't import it.
-import ./twoway { Change, Composition, Pairs, TwoWayMap }
+import ./twoway { Change, Composition, Pairs, Step, TwoWayMap, reverse_steps }
 
 // This covers the whole package. In twoway.stet, it would have every importer repeat the proofs.
 must not panic
@@ -95,6 +95,12 @@ spec fn asks_for(changes: [Change<Text, Int>], name: Text, code: Int) -> Bool {
   changes.has(:reassign_left(name, code)) or changes.has(:reassign_right(code, name))
 }
 
+pub fn refused_steps_change_nothing(edit map: TwoWayMap<Text, Int>, steps: [Step<Text, Int>]) {
+  claim if fails { identical(map, old map) and map.pairs() == (old map).pairs() }
+
+  map.carry_out(steps)
+}
+
 // No call panics or loops forever, and those that shouldn't copy the map allocate nothing. The keys
 // here are Ints, since copying a Text allocates. test/scaling.stet checks how long the calls take.
 
@@ -172,4 +178,12 @@ pub fn list_and_compose(
   claim terminates
 
   (first.pairs(), first.compose(second))
+}
+
+pub fn carry_out_and_reverse(edit map: Numbers, steps: [Step<Int, Int>]) -> List<Step<Int, Int>> {
+  claim never panics
+  claim terminates
+
+  map.carry_out(steps)
+  reverse_steps(steps)
 }

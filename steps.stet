@@ -39,19 +39,81 @@ IllegalStep<L: Shown + Owned, R: Shown + Owned> is Shown {
 // Takes each step in its turn, or none of them if one is illegal. The work depends on the number of
 // steps, and not on the size of the map.
 pub fn TwoWayMap.carry_out(edit self, steps: [Step<L, R>]) fails IllegalStep<L, R> {
+  spec before = old self
+
+  claim succeeds == before.accepts(steps)
+  claim if succeeds {
+    every l: L, r: R { @has_pair(l, r) == before.has_after(steps, (l, r)) }
+  } else {
+    identical(self, before)
+  }
+
+  claim if succeeds { @pairs() == order_after(before.pairs(), steps) }
+  claim if fails IllegalStep { position, obstacle } {
+    position < steps.size
+      and before.accepts(steps[..position])
+      and not before.allows(steps[..position], steps[position])
+      and before.is_obstacle(steps[..position], steps[position], obstacle)
+  }
+
+  proof prefixes_are_accepted(self, steps)
   @rehearse(steps)
-  for step in steps { @take_step(step) }
+  for at, step in steps {
+    invariant every l: L, r: R { @has_pair(l, r) == before.has_after(steps[..at], (l, r)) }
+    invariant @pairs() == order_after(before.pairs(), steps[..at])
+
+    prove before.allows(steps[..at], step)
+    @take_step(step)
+  }
 }
 
 fn TwoWayMap.take_step(edit self, step: Step<L, R>) {
+  spec is_legal = (old self).allows([], step)
+
+  claim if is_legal { @pairs() == order_after_one((old self).pairs(), step) }
+
+  prove if is_legal and step.old_pair() is some(pair) {
+    @has_after([], pair) and @right_of(pair.0) == pair.1
+  }
+
   if step.old_pair() is some((left, _)) { _ = @remove_left(left) }
-  if step.new_pair() is some((left, right)) { _ = @insert_or_displace(left, right) }
+
+  if step.new_pair() is some((left, right)) {
+    prove if is_legal and @right_of(left) is some(r) {
+      @has_pair(left, r) and (old self).has_after([], (left, r))
+    }
+
+    prove if is_legal and @left_of(right) is some(l) {
+      @has_pair(l, right) and (old self).has_after([], (l, right))
+    }
+
+    prove if is_legal { not @has_left(left) and not @has_right(right) }
+    spec expected = @pairs() + [(left, right)]
+    spec earlier = self
+    displaced = @insert_or_displace(left, right)
+    prove if is_legal and displaced.first() is some(p) {
+      displaced.has((p.0, p.1)) and earlier.has_pair(p.0, p.1)
+    }
+
+    prove if is_legal { displaced == [] and @pairs() == expected }
+  }
 }
 
 // Judges each step against what the earlier ones would leave, without changing or copying the map.
 fn TwoWayMap.rehearse(self, steps: [Step<L, R>]) fails IllegalStep<L, R> {
+  claim if succeeds { @accepts(steps) }
+  claim if fails IllegalStep { position, obstacle } {
+    position < steps.size
+      and @accepts(steps[..position])
+      and not @allows(steps[..position], steps[position])
+      and @is_obstacle(steps[..position], steps[position], obstacle)
+  }
+
   var draft = Draft<L, R> { vacated: Set(), added: TwoWayMap.new() }
   for position, step in steps {
+    invariant @accepts(steps[..position])
+    invariant draft.shows(self, steps[..position])
+
     if draft.obstacle(self, step) is some(obstacle) { fail IllegalStep { position, obstacle } }
     if step.old_pair() is some((left, _)) { draft.vacated.put(left) }
     draft.added.take_step(step)
@@ -80,11 +142,23 @@ fn Draft.obstacle(self, map: TwoWayMap<L, R>, step: Step<L, R>) -> Obstacle<L, R
 }
 
 fn Draft.holder_of_left(self, map: TwoWayMap<L, R>, left: L) -> (L, R)? {
+  claim if result is some(pair) {
+    pair.0 == left and @has(map, pair)
+  } else {
+    every r: R { not @has(map, (left, r)) }
+  }
+
   if @added.lefts.position(left) is some(at) { return @added.pair_at(at) }
   if @vacated.has(left) { none } else { map.pair_at(try map.lefts.position(left)) }
 }
 
 fn Draft.holder_of_right(self, map: TwoWayMap<L, R>, right: R) -> (L, R)? {
+  claim if result is some(pair) {
+    pair.1 == right and @has(map, pair)
+  } else {
+    every l: L { not @has(map, (l, right)) }
+  }
+
   if @added.rights.position(right) is some(at) { return @added.pair_at(at) }
   pair = map.pair_at(try map.rights.position(right))
   if @vacated.has(pair.0) { none } else { pair }
@@ -117,5 +191,99 @@ fn Step.new_pair<L: Copy + Owned, R: Copy + Owned>(self) -> (L, R)? {
   match self {
     :add(left, right) | :rename(right, _, left) | :move(left, _, right) => (left, right)
     :drop(_, _) => none
+  }
+}
+
+// The claims above are written in terms of these definitions, which are never compiled.
+
+pub spec fn Step.takes_out<L: Key + Owned, R: Key + Owned>(self, pair: (L, R)) -> Bool {
+  match self {
+    :drop(left, right) => pair == (left, right)
+    :rename(right, old_left, _) => pair == (old_left, right)
+    :move(left, old_right, _) => pair == (left, old_right)
+    :add(_, _) => false
+  }
+}
+
+pub spec fn Step.puts_in<L: Key + Owned, R: Key + Owned>(self, pair: (L, R)) -> Bool {
+  match self {
+    :drop(_, _) => false
+    :rename(right, _, new_left) => pair == (new_left, right)
+    :move(left, _, new_right) => pair == (left, new_right)
+    :add(left, right) => pair == (left, right)
+  }
+}
+
+// Whether the pair has a key that the step brings in.
+pub spec fn Step.is_blocked_by<L: Key + Owned, R: Key + Owned>(self, pair: (L, R)) -> Bool {
+  match self {
+    :drop(_, _) => false
+    :rename(_, _, new_left) => pair.0 == new_left
+    :move(_, _, new_right) => pair.1 == new_right
+    :add(left, right) => pair.0 == left or pair.1 == right
+  }
+}
+
+// Whether the map would have a pair after these steps.
+pub spec fn TwoWayMap.has_after(self, steps: [Step<L, R>], pair: (L, R)) -> Bool {
+  last = steps.last() else return @has_pair(pair.0, pair.1)
+  last.puts_in(pair) or (@has_after(steps[..steps.size - 1], pair) and not last.takes_out(pair))
+}
+
+// Whether a step is legal after those that are done.
+pub spec fn TwoWayMap.allows(self, done: [Step<L, R>], step: Step<L, R>) -> Bool {
+  every pair: (L, R) {
+    if @has_after(done, pair) { not step.is_blocked_by(pair) } else { not step.takes_out(pair) }
+  }
+}
+
+// Whether each step is legal in its turn.
+pub spec fn TwoWayMap.accepts(self, steps: [Step<L, R>]) -> Bool {
+  last = steps.last() else return true
+  @accepts(steps[..steps.size - 1]) and @allows(steps[..steps.size - 1], last)
+}
+
+pub spec fn TwoWayMap.is_obstacle(
+  self,
+  done: [Step<L, R>],
+  step: Step<L, R>,
+  obstacle: Obstacle<L, R>,
+) -> Bool {
+  match obstacle {
+    :missing(pair) => step.takes_out(pair) and not @has_after(done, pair)
+    :in_the_way(pairs) => (every pair: (L, R) {
+      if step.takes_out(pair) { @has_after(done, pair) }
+    })
+      and (every pair: (L, R) {
+        pairs.has(pair) == (@has_after(done, pair) and step.is_blocked_by(pair))
+      })
+      and (pairs.size == 1
+        or (pairs.size == 2
+          and step is :add(left, _)
+          and pairs[0].0 == left
+          and pairs[1].0 != left))
+  }
+}
+
+// The list of pairs after these steps, each of which is a removal and then an insertion.
+pub spec fn order_after<L: Key + Copy + Owned, R: Key + Copy + Owned>(
+  pairs: [(L, R)],
+  steps: [Step<L, R>],
+) -> [(L, R)] {
+  last = steps.last() else return pairs
+  order_after_one(order_after(pairs, steps[..steps.size - 1]), last)
+}
+
+pub spec fn order_after_one<L: Key + Copy + Owned, R: Key + Copy + Owned>(
+  pairs: [(L, R)],
+  step: Step<L, R>,
+) -> [(L, R)] {
+  match step {
+    :drop(left, right) => without_pair(pairs, (left, right))
+    :rename(right, old_left, new_left) =>
+      without_pair(pairs, (old_left, right)) + [(new_left, right)]
+    :move(left, old_right, new_right) =>
+      without_pair(pairs, (left, old_right)) + [(left, new_right)]
+    :add(left, right) => pairs + [(left, right)]
   }
 }
