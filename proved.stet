@@ -101,6 +101,14 @@ pub fn refused_steps_change_nothing(edit map: TwoWayMap<Text, Int>, steps: [Step
   map.carry_out(steps)
 }
 
+pub fn accepted_steps_can_be_undone(edit map: TwoWayMap<Text, Int>, steps: [Step<Text, Int>]) {
+  claim succeeds and map == old map
+
+  map.carry_out(steps) catch _ { return }
+  prove (old map).leads_to(steps, map)
+  map.carry_out(reverse_steps(steps))
+}
+
 // No call panics or loops forever, and those that shouldn't copy the map allocate nothing. The keys
 // here are Ints, since copying a Text allocates. test/scaling.stet checks how long the calls take.
 

@@ -165,7 +165,17 @@ fn Draft.holder_of_right(self, map: TwoWayMap<L, R>, right: R) -> (L, R)? {
 }
 
 // Returns the steps that undo these, last first.
-pub fn reverse_steps<L: Copy + Owned, R: Copy + Owned>(steps: [Step<L, R>]) -> List<Step<L, R>> {
+pub fn reverse_steps<L: Key + Copy + Owned, R: Key + Copy + Owned>(
+  steps: [Step<L, R>],
+) -> List<Step<L, R>> {
+  claim result.size == steps.size
+  claim every at in 0..steps.size { result[at] == steps[steps.size - 1 - at].opposite() }
+  claim every first: TwoWayMap<L, R>, final: TwoWayMap<L, R> {
+    if first.leads_to(steps, final) { final.leads_to(result, first) }
+  } by {
+    retrace(first, steps, final, result, steps.size)
+  }
+
   List.filled_by(steps.size, at => steps[steps.size - 1 - at].opposite())
 }
 
@@ -241,6 +251,11 @@ pub spec fn TwoWayMap.allows(self, done: [Step<L, R>], step: Step<L, R>) -> Bool
 pub spec fn TwoWayMap.accepts(self, steps: [Step<L, R>]) -> Bool {
   last = steps.last() else return true
   @accepts(steps[..steps.size - 1]) and @allows(steps[..steps.size - 1], last)
+}
+
+// Whether each step is legal in its turn, and the last leaves exactly the pairs of `final`.
+pub spec fn TwoWayMap.leads_to(self, steps: [Step<L, R>], final: TwoWayMap<L, R>) -> Bool {
+  @accepts(steps) and every l: L, r: R { @has_after(steps, (l, r)) == final.has_pair(l, r) }
 }
 
 pub spec fn TwoWayMap.is_obstacle(
