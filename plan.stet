@@ -18,19 +18,31 @@ NeedsSpare<L: Shown + Owned, R: Shown + Owned> is Shown {
 // ring's left keys holds it while the others move. If there's no ring, the spare is ignored.
 pub fn TwoWayMap.plan_to(self, target: TwoWayMap<L, R>, spare: R? = none) -> List<Step<L, R>>
     fails NeedsSpare<L, R> {
-  var steps = List<Step<L, R>>()
-  @plan_drops(target, edit steps)
+  claim if succeeds {
+    @leads_to(result, target) and @follows_rules(target, spare, result)
+  }
+
+  claim if succeeds and not @can_use(target, spare) { @has_no_ring(target) }
+  claim if fails NeedsSpare { rings } {
+    not @can_use(target, spare) and @are_the_rings(target, rings)
+  }
+
+  var steps = @plan_drops(target)
   @plan_renames(target, edit steps)
 
   var waiting = @movers(target)
-  plan_chains(target, edit waiting, edit steps)
+  proof start_moving(self, target, waiting, steps)
+  @plan_chains(target, edit waiting, edit steps)
+  proof offer_spare(self, target, spare, waiting, steps)
   if spare is some(key) and not @has_right(key) and not target.has_right(key) {
-    @plan_rings(target, key, waiting, edit steps)
+    @plan_rings(target, key, edit waiting, edit steps)
   } else if not waiting.is_empty() {
+    prove waiting.has_pair(waiting.pair_at(0).0, waiting.pair_at(0).1)
     fail NeedsSpare { rings: @list_rings(target, waiting) }
   }
 
-  @plan_adds(target, edit steps)
+  proof finish_moving(self, target, spare, waiting, steps)
+  @plan_adds(target, proof_only(spare), edit steps)
   steps
 }
 
@@ -64,32 +76,57 @@ fn TwoWayMap.is_renamed(self, target: TwoWayMap<L, R>, right: R) -> Bool {
     and not @has_left(new_left)
 }
 
-fn TwoWayMap.plan_drops(self, target: TwoWayMap<L, R>, edit steps: List<Step<L, R>>) {
+// Each stage below claims its result on the condition `is_ready`. With a `proved require` instead,
+// an importer that says `must not panic` would have to repeat these proofs for its own key types.
+
+fn TwoWayMap.plan_drops(self, target: TwoWayMap<L, R>) -> List<Step<L, R>> {
+  claim @is_dropping(target, result, @size())
+
+  var steps = List<Step<L, R>>()
   for (left, right) in @iter() {
+    invariant @is_rest(_rest) and @is_dropping(target, steps, _rest.at)
+
     if not target.has_left(left) and not @is_renamed(target, right) {
+      proof extend_plan(self, target, none, steps, :drop(left, right))
       steps.push(:drop(left, right))
     }
   }
+
+  steps
 }
 
 fn TwoWayMap.plan_renames(self, target: TwoWayMap<L, R>, edit steps: List<Step<L, R>>) {
+  spec is_ready = @is_dropping(target, old steps, @size())
+
+  claim if is_ready { @is_renaming(target, steps, @size()) }
+
   for (left, right) in @iter() {
+    invariant @is_rest(_rest) and if is_ready { @is_renaming(target, steps, _rest.at) }
+
     if @is_renamed(target, right) and target.left_of(right) is some(new_left) {
+      proof if is_ready {
+        extend_plan(self, target, none, steps, :rename(right, left, new_left))
+      }
+
       steps.push(:rename(right, left, new_left))
     }
   }
 }
 
-fn TwoWayMap.plan_adds(self, target: TwoWayMap<L, R>, edit steps: List<Step<L, R>>) {
-  for (left, right) in target.iter() {
-    if not @has_left(left) and not @is_renamed(target, right) { steps.push(:add(left, right)) }
-  }
-}
-
 // Returns the pairs whose left key has another partner in the target.
 fn TwoWayMap.movers(self, target: TwoWayMap<L, R>) -> TwoWayMap<L, R> {
+  claim every l: L, r: R {
+    result.has_pair(l, r) == (@has_pair(l, r) and @moves(target, l))
+  }
+
   var movers = TwoWayMap<L, R>.new()
   for (left, right) in @iter() {
+    invariant @is_rest(_rest)
+    invariant every l: L, r: R {
+      movers.has_pair(l, r)
+        == (@has_pair(l, r) and @moves(target, l) and @is_among_first(_rest.at, l))
+    }
+
     if target.right_of(left) is some(new_right) and new_right != right {
       _ = movers.insert_or_displace(left, right)
     }
@@ -99,13 +136,40 @@ fn TwoWayMap.movers(self, target: TwoWayMap<L, R>) -> TwoWayMap<L, R> {
 }
 
 // Makes every move that isn't in a ring. `waiting` has the pairs that have yet to move.
-fn plan_chains<L: Key + Copy + Owned, R: Key + Copy + Owned>(
+fn TwoWayMap.plan_chains(
+  self,
   target: TwoWayMap<L, R>,
   edit waiting: TwoWayMap<L, R>,
   edit steps: List<Step<L, R>>,
 ) {
-  for (_, right) in target.iter() {
-    if not waiting.has_right(right) { pass_on(right, target, edit waiting, edit steps) }
+  spec is_ready =
+    @is_moving(target, none, old waiting, old steps) and @has_rings_in(target, old waiting)
+
+  claim if is_ready {
+    @is_moving(target, none, waiting, steps)
+      and @has_rings_in(target, waiting)
+      and waiting.is_stuck(target)
+  }
+
+  for (_left, right) in target.iter() {
+    invariant target.is_rest(_rest)
+    invariant if is_ready {
+      @is_moving(target, none, waiting, steps)
+        and @has_rings_in(target, waiting)
+        and every l: L, r: R {
+          if target.has_pair(l, r) and target.is_among_first(_rest.at, l) and waiting.has_left(l) {
+            waiting.has_right(r)
+          }
+        }
+    }
+
+    spec earlier = waiting
+    prove target.has_pair(_left, right)
+    if not waiting.has_right(right) {
+      @pass_on(right, target, proof_only(none), edit waiting, edit steps)
+    }
+
+    proof if is_ready { has_keys_of(earlier, waiting) }
   }
 }
 
@@ -114,31 +178,103 @@ fn TwoWayMap.plan_rings(
   self,
   target: TwoWayMap<L, R>,
   spare: R,
-  take waiting: TwoWayMap<L, R>,
+  edit waiting: TwoWayMap<L, R>,
   edit steps: List<Step<L, R>>,
 ) {
+  spec is_ready = @can_use(target, spare)
+    and @is_moving(target, spare, old waiting, old steps)
+    and (old waiting).is_stuck(target)
+    and (old waiting).is_within(self)
+
+  claim if is_ready {
+    @is_moving(target, spare, waiting, steps) and every l: L, r: R { not waiting.has_pair(l, r) }
+  }
+
   for (left, right) in @iter() {
+    invariant @is_rest(_rest)
+    invariant if is_ready {
+      @is_moving(target, spare, waiting, steps)
+        and waiting.is_stuck(target)
+        and @is_ahead(waiting, _rest.at)
+    }
+
     if waiting.has_left(left) {
+      spec stuck = waiting
+      spec done = steps
       steps.push(:move(left, right, spare))
       _ = waiting.insert_or_displace(left, spare)
-      pass_on(right, target, edit waiting, edit steps)
+      spec parked = waiting
+      proof if is_ready {
+        park(self, target, spare, stuck, parked, done, (left, right))
+      }
+
+      @pass_on(right, target, proof_only(spare), edit waiting, edit steps)
+      proof if is_ready {
+        has_keys_of(parked, waiting)
+        stuck_keys_are_wanted(waiting, target)
+      }
     }
   }
 }
 
 // Gives a free right key to the left key that's waiting for it. That frees another, and so on.
-fn pass_on<L: Key + Copy + Owned, R: Key + Copy + Owned>(
+fn TwoWayMap.pass_on(
+  self,
   first: R,
   target: TwoWayMap<L, R>,
+  spare: ProofOnly<R?>,
   edit waiting: TwoWayMap<L, R>,
   edit steps: List<Step<L, R>>,
 ) {
+  spec before = old waiting
+  spec is_ready = @is_moving(target, spare, before, old steps) and not before.has_right(first)
+
+  claim if is_ready {
+    @is_moving(target, spare, waiting, steps)
+      and @has_passed_on(target, before, first, waiting, none)
+  }
+
+  // Each pass takes one pair out. An importer sees that a `for` ends without repeating any proof.
   var free = first
-  while target.left_of(free) is some(left) and waiting.remove_left(left) is some(freed) {
-    decreases waiting.size()
+  for passes in 0..waiting.size() {
+    invariant waiting.size() + passes == before.size()
+    invariant if is_ready {
+      @is_moving(target, spare, waiting, steps)
+        and @has_passed_on(target, before, first, waiting, free)
+        and not waiting.has_right(free)
+    }
+
+    spec earlier = waiting
+    left = target.left_of(free) else break
+    freed = waiting.remove_at(waiting.lefts.position(left) else break).1
+    proof if is_ready {
+      hand_over(self, target, spare, earlier, waiting, steps, (left, freed), free)
+    }
 
     steps.push(:move(left, freed, free))
     free = freed
+  }
+
+  prove if target.left_of(free) is some(left) { not waiting.has_left(left) }
+}
+
+fn TwoWayMap.plan_adds(
+  self,
+  target: TwoWayMap<L, R>,
+  spare: ProofOnly<R?>,
+  edit steps: List<Step<L, R>>,
+) {
+  spec is_ready = @is_adding(target, spare, old steps, 0)
+
+  claim if is_ready { @is_adding(target, spare, steps, target.size()) }
+
+  for (left, right) in target.iter() {
+    invariant target.is_rest(_rest) and if is_ready { @is_adding(target, spare, steps, _rest.at) }
+
+    if not @has_left(left) and not @is_renamed(target, right) {
+      proof if is_ready { extend_plan(self, target, spare, steps, :add(left, right)) }
+      steps.push(:add(left, right))
+    }
   }
 }
 
@@ -149,8 +285,29 @@ fn TwoWayMap.list_rings(
   target: TwoWayMap<L, R>,
   take waiting: TwoWayMap<L, R>,
 ) -> List<List<(L, R)>> {
+  spec stuck = old waiting
+  spec is_ready = stuck.is_within(self) and stuck.is_stuck(target) and stuck.all_move(target)
+
+  claim if is_ready {
+    @are_rings(target, result)
+      and every l: L, r: R { is_listed(result, (l, r)) == stuck.has_pair(l, r) }
+  }
+
   var rings = List<List<(L, R)>>()
-  for (_, first) in @iter() {
+  for (_left, first) in @iter() {
+    invariant @is_rest(_rest)
+    invariant if is_ready {
+      waiting.is_within(stuck)
+        and waiting.is_stuck(target)
+        and @is_ahead(waiting, _rest.at)
+        and @are_rings(target, rings)
+        and every l: L, r: R {
+          is_listed(rings, (l, r)) == (stuck.has_pair(l, r) and not waiting.has_pair(l, r))
+        }
+    }
+
+    prove @has_pair(_left, first)
+    prove if is_ready { waiting.all_move(target) }
     if waiting.has_right(first) { rings.push(take_ring(first, target, edit waiting)) }
   }
 
@@ -163,13 +320,129 @@ fn take_ring<L: Key + Copy + Owned, R: Key + Copy + Owned>(
   target: TwoWayMap<L, R>,
   edit waiting: TwoWayMap<L, R>,
 ) -> List<(L, R)> {
-  var ring = List<(L, R)>(), next: R? = first
-  while next is some(right) and waiting.remove_right(right) is some(left) {
-    decreases waiting.size()
+  spec before = old waiting
+  spec is_ready = before.is_stuck(target) and before.all_move(target) and before.has_right(first)
 
+  claim if is_ready {
+    before.is_ring(target, result) and result[0].1 == first and waiting.is_stuck(target)
+  }
+
+  claim every l: L, r: R {
+    waiting.has_pair(l, r) == (before.has_pair(l, r) and not result.has((l, r)))
+  }
+
+  var ring = List<(L, R)>(), next: R? = first
+  for passes in 0..waiting.size() {
+    invariant waiting.size() + passes == before.size()
+    invariant every l: L, r: R {
+      waiting.has_pair(l, r) == (before.has_pair(l, r) and not ring.has((l, r)))
+    }
+
+    invariant before.is_chain(target, ring)
+    invariant if ring.last() is some(last) {
+      ring[0].1 == first and next == target.right_of(last.0)
+    } else {
+      next == first
+    }
+
+    right = next else break
+    left = waiting.remove_right(right) else break
+    prove before.has_pair(left, right)
     ring.push((left, right))
     next = target.right_of(left)
   }
 
+  proof if is_ready { close_ring(before, target, waiting, ring) }
   ring
+}
+
+// The claims above are written in terms of these definitions, which are never compiled.
+
+// Whether each step is one that the two states call for, and their kinds are in order.
+pub spec fn TwoWayMap.follows_rules(
+  self,
+  target: TwoWayMap<L, R>,
+  spare: R?,
+  steps: [Step<L, R>],
+) -> Bool {
+  (every step in steps { @calls_for(target, spare, step) })
+    and every at in 1..steps.size { steps[at - 1].rank() <= steps[at].rank() }
+}
+
+pub spec fn Step.rank(self) -> Int {
+  match self {
+    :drop(_, _) => 0
+    :rename(_, _, _) => 1
+    :move(_, _, _) => 2
+    :add(_, _) => 3
+  }
+}
+
+pub spec fn TwoWayMap.calls_for(
+  self,
+  target: TwoWayMap<L, R>,
+  spare: R?,
+  step: Step<L, R>,
+) -> Bool {
+  match step {
+    :drop(left, right) => @has_pair(left, right)
+      and not target.has_left(left)
+      and if target.left_of(right) is some(new_left) { @has_left(new_left) }
+    :rename(right, old_left, new_left) => @has_pair(old_left, right)
+      and target.has_pair(new_left, right)
+      and not target.has_left(old_left)
+      and not @has_left(new_left)
+    :move(left, _, new_right) => @moves(target, left)
+      and (target.has_pair(left, new_right)
+        or (spare == new_right and not @has_right(new_right) and not target.has_right(new_right)))
+    :add(left, right) => target.has_pair(left, right)
+      and not @has_left(left)
+      and if @left_of(right) is some(old_left) { target.has_left(old_left) }
+  }
+}
+
+pub spec fn TwoWayMap.can_use(self, target: TwoWayMap<L, R>, spare: R?) -> Bool {
+  spare is some(key) and not @has_right(key) and not target.has_right(key)
+}
+
+// Whether these are different pairs of this map, each of which is to get the next one's right key.
+pub spec fn TwoWayMap.is_chain(self, target: TwoWayMap<L, R>, pairs: [(L, R)]) -> Bool {
+  pairs.all_distinct(pair => pair)
+    and (every pair in pairs { @has_pair(pair.0, pair.1) })
+    and every at in 1..pairs.size { target.has_pair(pairs[at - 1].0, pairs[at].1) }
+}
+
+pub spec fn TwoWayMap.is_ring(self, target: TwoWayMap<L, R>, pairs: [(L, R)]) -> Bool {
+  pairs.size >= 2
+    and @is_chain(target, pairs)
+    and target.has_pair(pairs[pairs.size - 1].0, pairs[0].1)
+}
+
+pub spec fn TwoWayMap.has_no_ring(self, target: TwoWayMap<L, R>) -> Bool {
+  every pairs: List<(L, R)> { not @is_ring(target, pairs) }
+}
+
+// Whether each of these is a ring, and no two share a pair.
+pub spec fn TwoWayMap.are_rings(self, target: TwoWayMap<L, R>, rings: [List<(L, R)>]) -> Bool {
+  (every ring in rings { @is_ring(target, ring) }) and every at in 0..rings.size {
+    every pair in rings[at] { not is_listed(rings[..at], pair) }
+  }
+}
+
+// Whether there are rings, and the list has each of them once and nothing else.
+pub spec fn TwoWayMap.are_the_rings(self, target: TwoWayMap<L, R>, rings: [List<(L, R)>]) -> Bool {
+  not rings.is_empty() and @are_rings(target, rings) and every ring: List<(L, R)> {
+    if @is_ring(target, ring) {
+      every pair in ring { is_listed(rings, pair) }
+    }
+  }
+}
+
+pub spec fn is_listed<L: Key, R: Key>(rings: [List<(L, R)>], pair: (L, R)) -> Bool {
+  any ring in rings { ring.has(pair) }
+}
+
+// Whether a left key is in both states, with different partners.
+pub spec fn TwoWayMap.moves(self, target: TwoWayMap<L, R>, left: L) -> Bool {
+  @right_of(left) is some(right) and target.has_left(left) and not target.has_pair(left, right)
 }

@@ -1,5 +1,5 @@
 // Laws about several calls. This file is only here for its proofs, and users can't import it.
-import ./twoway { Change, Composition, Pairs, Step, TwoWayMap, reverse_steps }
+import ./twoway { Change, Composition, IllegalStep, Pairs, Step, TwoWayMap, reverse_steps }
 
 // This covers the whole package. In twoway.stet, it would have every importer repeat the proofs.
 must not panic
@@ -109,6 +109,66 @@ pub fn accepted_steps_can_be_undone(edit map: TwoWayMap<Text, Int>, steps: [Step
   map.carry_out(reverse_steps(steps))
 }
 
+pub fn a_plan_reaches_its_target(
+  edit map: TwoWayMap<Text, Int>,
+  target: TwoWayMap<Text, Int>,
+  spare: Int?,
+) {
+  claim never fails IllegalStep { .. }
+  claim if succeeds { map == target }
+
+  map.carry_out(map.plan_to(target, spare))
+}
+
+// Wherever a store fails in a plan, it still has each pair that's in both states, and a partner for
+// each left key that is.
+pub fn a_plan_can_stop_anywhere(
+  edit map: TwoWayMap<Text, Int>,
+  target: TwoWayMap<Text, Int>,
+  spare: Int?,
+  done: Size,
+  name: Text,
+  code: Int,
+) {
+  require map.has_pair(name, code) and target.has_left(name)
+  claim never fails IllegalStep { .. }
+  claim map.has_left(name) and if target.has_pair(name, code) { map.has_pair(name, code) }
+
+  plan = map.plan_to(target, spare)
+  if done > plan.size { return }
+  proof stop_is_safe(map, target, spare, plan, done, name, code)
+  map.carry_out(plan[..done])
+  prove map.has_pair(name, code)
+    or (target.right_of(name) is some(new_code) and map.has_pair(name, new_code))
+    or (spare is some(key) and map.has_pair(name, key))
+}
+
+// A left key that's in both states always has its old partner, its new one or the spare.
+proof fn stop_is_safe(
+  first: TwoWayMap<Text, Int>,
+  target: TwoWayMap<Text, Int>,
+  spare: Int?,
+  plan: [Step<Text, Int>],
+  done: Int,
+  name: Text,
+  code: Int,
+) {
+  require first.accepts(plan) and first.follows_rules(target, spare, plan)
+  require 0 <= done <= plan.size and first.has_pair(name, code) and target.has_left(name)
+  claim first.accepts(plan[..done])
+  claim if not first.has_after(plan[..done], (name, code)) {
+    not target.has_pair(name, code)
+      and ((target.right_of(name) is some(new_code)
+          and first.has_after(plan[..done], (name, new_code)))
+        or (spare is some(key) and first.has_after(plan[..done], (name, key))))
+  }
+
+  if plan.last() is some(last) {
+    stop_is_safe(first, target, spare, plan[..plan.size - 1], min(done, plan.size - 1), name, code)
+    prove first.calls_for(target, spare, last)
+  }
+}
+
 // No call panics or loops forever, and those that shouldn't copy the map allocate nothing. The keys
 // here are Ints, since copying a Text allocates. test/scaling.stet checks how long the calls take.
 
@@ -194,4 +254,11 @@ pub fn carry_out_and_reverse(edit map: Numbers, steps: [Step<Int, Int>]) -> List
 
   map.carry_out(steps)
   reverse_steps(steps)
+}
+
+pub fn plan_to(map: Numbers, target: Numbers, spare: Int?) -> List<Step<Int, Int>> {
+  claim never panics
+  claim terminates
+
+  map.plan_to(target, spare)
 }

@@ -5,7 +5,7 @@
 
 pub module
 
-part batch, composition, plan, steps, proofs/steps, proofs/twoway
+part batch, composition, plan, steps, proofs/plan, proofs/steps, proofs/twoway
 
 // The keys at the same position in the two sets are partners. So each key is stored once, and there
 // is no second index that could disagree with the first. Their sizes are tied by a `where` and not

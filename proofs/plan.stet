@@ -1,0 +1,448 @@
+// Lemmas and definitions that only the proofs about plans use.
+part of twoway
+
+// Whether these are the pairs that a loop over this map has left.
+spec fn TwoWayMap.is_rest(self, rest: Pairs<L, R>) -> Bool { identical(rest.map, self) }
+
+spec fn TwoWayMap.is_within(self, whole: TwoWayMap<L, R>) -> Bool {
+  every l: L, r: R {
+    if @has_pair(l, r) { whole.has_pair(l, r) }
+  }
+}
+
+// Whether the waiting pairs are all in this map, and come after its first `count`.
+spec fn TwoWayMap.is_ahead(self, waiting: TwoWayMap<L, R>, count: Int) -> Bool {
+  every l: L, r: R {
+    if waiting.has_pair(l, r) { @has_pair(l, r) and not @is_among_first(count, l) }
+  }
+}
+
+// Whether the steps are a good start to a plan, and have got no further than the kind with `rank`.
+spec fn TwoWayMap.is_begun(
+  self,
+  target: TwoWayMap<L, R>,
+  spare: R?,
+  steps: [Step<L, R>],
+  rank: Int,
+) -> Bool {
+  @accepts(steps)
+    and @follows_rules(target, spare, steps)
+    and if steps.last() is some(last) { last.rank() <= rank }
+}
+
+// The next four say what the steps leave during each stage. `count` is the number of pairs that the
+// stage has visited.
+
+spec fn TwoWayMap.is_dropping(
+  self,
+  target: TwoWayMap<L, R>,
+  steps: [Step<L, R>],
+  count: Int,
+) -> Bool {
+  @is_begun(target, none, steps, 0) and every l: L, r: R {
+    @has_after(steps, (l, r))
+      == (@has_pair(l, r)
+        and (not @is_among_first(count, l) or target.has_left(l) or @is_renamed(target, r)))
+  }
+}
+
+spec fn TwoWayMap.is_renaming(
+  self,
+  target: TwoWayMap<L, R>,
+  steps: [Step<L, R>],
+  count: Int,
+) -> Bool {
+  @is_begun(target, none, steps, 1) and every l: L, r: R {
+    @has_after(steps, (l, r))
+      == if not @is_renamed(target, r) {
+        @has_pair(l, r) and target.has_left(l)
+      } else if @left_of(r) is some(holder) and @is_among_first(count, holder) {
+        target.has_pair(l, r)
+      } else {
+        @has_pair(l, r)
+      }
+  }
+}
+
+spec fn TwoWayMap.is_moving(
+  self,
+  target: TwoWayMap<L, R>,
+  spare: R?,
+  waiting: TwoWayMap<L, R>,
+  steps: [Step<L, R>],
+) -> Bool {
+  @is_begun(target, spare, steps, 2)
+    and (every l: L, r: R {
+      if waiting.has_pair(l, r) { @moves(target, l) }
+    })
+    and every l: L, r: R {
+      @has_after(steps, (l, r))
+        == if waiting.has_left(l) { waiting.has_pair(l, r) } else { @is_kept(target, l, r) }
+    }
+}
+
+spec fn TwoWayMap.is_adding(
+  self,
+  target: TwoWayMap<L, R>,
+  spare: R?,
+  steps: [Step<L, R>],
+  count: Int,
+) -> Bool {
+  @is_begun(target, spare, steps, 3) and every l: L, r: R {
+    @has_after(steps, (l, r))
+      == (@is_kept(target, l, r) or (target.has_pair(l, r) and target.is_among_first(count, l)))
+  }
+}
+
+// Whether a pair of the target gets there without being added.
+spec fn TwoWayMap.is_kept(self, target: TwoWayMap<L, R>, left: L, right: R) -> Bool {
+  target.has_pair(left, right) and (@has_left(left) or @is_renamed(target, right))
+}
+
+spec fn TwoWayMap.all_move(self, target: TwoWayMap<L, R>) -> Bool {
+  every l: L, r: R {
+    if @has_pair(l, r) { target.has_left(l) and not target.has_pair(l, r) }
+  }
+}
+
+// Whether each of these pairs is waiting for a right key that one of them has.
+spec fn TwoWayMap.is_stuck(self, target: TwoWayMap<L, R>) -> Bool {
+  every l: L, r: R {
+    if target.has_pair(l, r) and @has_left(l) { @has_right(r) }
+  }
+}
+
+// Whether the waiting pairs are this map's, and include each one that's in a ring.
+spec fn TwoWayMap.has_rings_in(self, target: TwoWayMap<L, R>, waiting: TwoWayMap<L, R>) -> Bool {
+  waiting.is_within(self) and every ring: List<(L, R)> {
+    if @is_ring(target, ring) {
+      every pair in ring { waiting.has_pair(pair.0, pair.1) }
+    }
+  }
+}
+
+// What holds as a chain is followed from the right key `first`. No ring is broken into, and no pair
+// is left waiting for a key that the chain has freed, unless it's the latest.
+spec fn TwoWayMap.has_passed_on(
+  self,
+  target: TwoWayMap<L, R>,
+  before: TwoWayMap<L, R>,
+  first: R,
+  waiting: TwoWayMap<L, R>,
+  latest: R?,
+) -> Bool {
+  waiting.is_within(before)
+    and (if @has_rings_in(target, before) { @has_rings_in(target, waiting) })
+    and every l: L, r: R {
+      if target.has_pair(l, r) and waiting.has_left(l) and (r == first or before.has_right(r)) {
+        waiting.has_right(r) or latest == r
+      }
+    }
+}
+
+proof fn extend_plan<L: Key + Copy + Owned, R: Key + Copy + Owned>(
+  first: TwoWayMap<L, R>,
+  target: TwoWayMap<L, R>,
+  spare: R?,
+  steps: [Step<L, R>],
+  step: Step<L, R>,
+) {
+  require first.is_begun(target, spare, steps, step.rank())
+  require first.allows(steps, step) and first.calls_for(target, spare, step)
+  claim first.is_begun(target, spare, steps + [step], step.rank())
+  claim every l: L, r: R {
+    first.has_after(steps + [step], (l, r))
+      == (step.puts_in((l, r)) or (first.has_after(steps, (l, r)) and not step.takes_out((l, r))))
+  }
+}
+
+proof fn start_moving<L: Key + Copy + Owned, R: Key + Copy + Owned>(
+  first: TwoWayMap<L, R>,
+  target: TwoWayMap<L, R>,
+  movers: TwoWayMap<L, R>,
+  steps: [Step<L, R>],
+) {
+  require first.is_renaming(target, steps, first.size())
+  require every l: L, r: R {
+    movers.has_pair(l, r) == (first.has_pair(l, r) and first.moves(target, l))
+  }
+
+  claim first.is_moving(target, none, movers, steps) and first.has_rings_in(target, movers)
+
+  prove every l: L { movers.has_left(l) == first.moves(target, l) } by {
+    prove if movers.right_of(l) is some(r) { movers.has_pair(l, r) }
+    prove if first.right_of(l) is some(r) { first.has_pair(l, r) }
+  }
+
+  prove every l: L, r: R {
+    first.has_after(steps, (l, r))
+      == if first.is_renamed(target, r) {
+        target.has_pair(l, r)
+      } else {
+        first.has_pair(l, r) and target.has_left(l)
+      }
+  }
+
+  prove every l: L, r: R {
+    first.has_after(steps, (l, r))
+      == if movers.has_left(l) { movers.has_pair(l, r) } else { first.is_kept(target, l, r) }
+  } by {
+    prove if first.right_of(l) is some(own) { first.has_pair(l, own) }
+    cases first.is_renamed(target, r)
+  }
+
+  prove every ring: List<(L, R)> {
+    if first.is_ring(target, ring) {
+      every pair in ring { movers.has_pair(pair.0, pair.1) }
+    }
+  } by {
+    prove every at in 0..ring.size { movers.has_pair(ring[at].0, ring[at].1) } by {
+      ring_waits(first, target, ring, at)
+    }
+  }
+}
+
+proof fn offer_spare<L: Key + Copy + Owned, R: Key + Copy + Owned>(
+  first: TwoWayMap<L, R>,
+  target: TwoWayMap<L, R>,
+  spare: R?,
+  waiting: TwoWayMap<L, R>,
+  steps: [Step<L, R>],
+) {
+  require first.is_moving(target, none, waiting, steps) and waiting.is_within(first)
+  claim first.is_moving(target, spare, waiting, steps) and waiting.all_move(target)
+}
+
+proof fn finish_moving<L: Key + Copy + Owned, R: Key + Copy + Owned>(
+  first: TwoWayMap<L, R>,
+  target: TwoWayMap<L, R>,
+  spare: R?,
+  waiting: TwoWayMap<L, R>,
+  steps: [Step<L, R>],
+) {
+  require first.is_moving(target, spare, waiting, steps)
+  require every l: L, r: R { not waiting.has_pair(l, r) }
+  claim first.is_adding(target, spare, steps, 0)
+
+  prove every l: L { not waiting.has_left(l) } by {
+    prove if waiting.right_of(l) is some(r) { waiting.has_pair(l, r) }
+  }
+}
+
+// Giving a free right key to the pair that's waiting for it is legal, and frees just that pair's.
+proof fn hand_over<L: Key + Copy + Owned, R: Key + Copy + Owned>(
+  first: TwoWayMap<L, R>,
+  target: TwoWayMap<L, R>,
+  spare: R?,
+  earlier: TwoWayMap<L, R>,
+  waiting: TwoWayMap<L, R>,
+  steps: [Step<L, R>],
+  pair: (L, R),
+  free: R,
+) {
+  spec left = pair.0
+  spec freed = pair.1
+
+  require first.is_moving(target, spare, earlier, steps) and not earlier.has_right(free)
+  require earlier.has_pair(left, freed) and target.has_pair(left, free)
+  require every l: L, r: R {
+    waiting.has_pair(l, r) == (earlier.has_pair(l, r) and (l, r) != pair)
+  }
+
+  claim first.is_moving(target, spare, waiting, steps + [:move(left, freed, free)])
+  claim if first.has_rings_in(target, earlier) { first.has_rings_in(target, waiting) }
+  claim every l: L { waiting.has_left(l) == (earlier.has_left(l) and l != left) }
+  claim every r: R {
+    waiting.has_right(r) == (earlier.has_right(r) and r != freed)
+  }
+
+  prove every l: L { waiting.has_left(l) == (earlier.has_left(l) and l != left) } by {
+    prove if waiting.right_of(l) is some(r) { waiting.has_pair(l, r) }
+    prove if earlier.right_of(l) is some(r) { earlier.has_pair(l, r) }
+  }
+
+  prove every r: R {
+    waiting.has_right(r) == (earlier.has_right(r) and r != freed)
+  } by {
+    prove if waiting.left_of(r) is some(l) { waiting.has_pair(l, r) }
+    prove if earlier.left_of(r) is some(l) { earlier.has_pair(l, r) }
+  }
+
+  prove first.has_after(steps, (left, freed))
+  prove every l: L { not first.has_after(steps, (l, free)) }
+  extend_plan(first, target, spare, steps, :move(left, freed, free))
+  if first.has_rings_in(target, earlier) {
+    prove every ring: List<(L, R)> {
+      if first.is_ring(target, ring) { not ring.has(pair) }
+    } by {
+      if ring.find(pair) is some(at) { ring_waits(first, target, ring, at) }
+    }
+  }
+}
+
+// Moving a stuck pair to the spare is legal, and frees its right key.
+proof fn park<L: Key + Copy + Owned, R: Key + Copy + Owned>(
+  first: TwoWayMap<L, R>,
+  target: TwoWayMap<L, R>,
+  spare: R,
+  stuck: TwoWayMap<L, R>,
+  parked: TwoWayMap<L, R>,
+  steps: [Step<L, R>],
+  pair: (L, R),
+) {
+  spec left = pair.0
+  spec right = pair.1
+
+  require first.can_use(target, spare) and first.is_moving(target, spare, stuck, steps)
+  require stuck.is_within(first) and stuck.has_left(left) and first.has_pair(left, right)
+  require parked.has_pair(left, spare)
+  require every l: L, r: R {
+    if l != left and r != spare { parked.has_pair(l, r) == stuck.has_pair(l, r) }
+  }
+
+  claim first.is_moving(target, spare, parked, steps + [:move(left, right, spare)])
+  claim every l: L { parked.has_left(l) == stuck.has_left(l) }
+  claim every r: R {
+    parked.has_right(r) == (r == spare or (r != right and stuck.has_right(r)))
+  }
+
+  claim stuck.has_right(right) and right != spare
+
+  has_keys_of(first, stuck)
+  prove stuck.right_of(left) is some(r) and stuck.has_pair(left, r)
+  prove stuck.has_pair(left, right) and not stuck.has_right(spare)
+  prove first.has_after(steps, (left, right))
+  prove every l: L { not first.has_after(steps, (l, spare)) }
+  extend_plan(first, target, spare, steps, :move(left, right, spare))
+  prove every l: L, r: R {
+    parked.has_pair(l, r) == if l == left { r == spare } else { stuck.has_pair(l, r) }
+  }
+
+  prove every l: L { parked.has_left(l) == stuck.has_left(l) } by {
+    prove if parked.right_of(l) is some(r) { parked.has_pair(l, r) }
+    prove if stuck.right_of(l) is some(r) {
+      stuck.has_pair(l, r) and parked.has_pair(l, if l == left { spare } else { r })
+    }
+  }
+
+  prove every r: R {
+    parked.has_right(r) == (r == spare or (r != right and stuck.has_right(r)))
+  } by {
+    prove if parked.left_of(r) is some(l) { parked.has_pair(l, r) }
+    prove if stuck.left_of(r) is some(l) and r != right {
+      stuck.has_pair(l, r) and parked.has_pair(l, r)
+    }
+  }
+}
+
+// Pairs that are stuck wait for as many right keys as they have, so they have no others.
+proof fn stuck_keys_are_wanted<L: Key + Copy + Owned, R: Key + Copy + Owned>(
+  waiting: TwoWayMap<L, R>,
+  target: TwoWayMap<L, R>,
+) {
+  require waiting.is_stuck(target)
+  require every l: L, r: R {
+    if waiting.has_pair(l, r) { target.has_left(l) }
+  }
+
+  claim every l: L, r: R {
+    if waiting.has_pair(l, r) { target.has_right(r) }
+  }
+
+  spec wanted = waiting.rights.keys().map(r => some(r))
+  prove every l in waiting.lefts.keys() { wanted.has(target.wants(l)) } by {
+    prove waiting.right_of(l) is some(r) and waiting.has_pair(l, r)
+    prove target.right_of(l) is some(r) and target.has_pair(l, r) and waiting.has_right(r)
+  }
+
+  pigeonhole(waiting.lefts.keys(), l => target.wants(l), wanted)
+  prove every l: L, r: R {
+    if waiting.has_pair(l, r) { target.has_right(r) }
+  } by {
+    prove wanted.has(some(r))
+  }
+}
+
+// The same as right_of, but its result isn't borrowed.
+spec fn TwoWayMap.wants(self, left: L) -> R? { @right_of(left) }
+
+proof fn has_keys_of<L: Key + Copy + Owned, R: Key + Copy + Owned>(
+  whole: TwoWayMap<L, R>,
+  part: TwoWayMap<L, R>,
+) {
+  require part.is_within(whole)
+  claim every l: L {
+    if part.has_left(l) { whole.has_left(l) }
+  } by {
+    prove part.right_of(l) is some(r) and part.has_pair(l, r)
+  }
+
+  claim every r: R {
+    if part.has_right(r) { whole.has_right(r) }
+  } by {
+    prove part.left_of(r) is some(l) and part.has_pair(l, r)
+  }
+}
+
+// Each pair of a ring is waiting for another of them.
+proof fn ring_waits<L: Key + Copy + Owned, R: Key + Copy + Owned>(
+  first: TwoWayMap<L, R>,
+  target: TwoWayMap<L, R>,
+  ring: [(L, R)],
+  at: Int,
+) {
+  require first.is_ring(target, ring) and 0 <= at < ring.size
+
+  spec next = ring[if at + 1 < ring.size { at + 1 } else { 0 }]
+  claim target.has_pair(ring[at].0, next.1) and first.has_pair(next.0, next.1) and next != ring[at]
+}
+
+// A path among stuck pairs can only run into its own start, as no two want the same right key.
+proof fn close_ring<L: Key + Copy + Owned, R: Key + Copy + Owned>(
+  before: TwoWayMap<L, R>,
+  target: TwoWayMap<L, R>,
+  waiting: TwoWayMap<L, R>,
+  path: [(L, R)],
+) {
+  require before.is_stuck(target) and before.all_move(target)
+  require before.is_chain(target, path) and path.size > 0
+  require every l: L, r: R {
+    waiting.has_pair(l, r) == (before.has_pair(l, r) and not path.has((l, r)))
+  }
+
+  require if target.right_of(path[path.size - 1].0) is some(key) { not waiting.has_right(key) }
+  claim before.is_ring(target, path) and waiting.is_stuck(target)
+
+  last = path[path.size - 1]
+  if target.right_of(last.0) is some(key) {
+    prove before.has_pair(last.0, last.1) and target.has_pair(last.0, key) and before.has_right(key)
+    if before.left_of(key) is some(holder) {
+      prove before.has_pair(holder, key) and path.has((holder, key))
+      if path.find((holder, key)) is some(at) {
+        prove if at > 0 {
+          target.has_pair(path[at - 1].0, key) and path[at - 1] == last
+        }
+
+        prove at == 0
+      }
+    }
+  }
+
+  prove before.is_ring(target, path)
+  prove every l: L, r: R {
+    if target.has_pair(l, r) and waiting.has_left(l) { waiting.has_right(r) }
+  } by {
+    prove waiting.right_of(l) is some(own) and waiting.has_pair(l, own) and before.has_pair(l, own)
+    if before.left_of(r) is some(holder) {
+      prove before.has_pair(holder, r)
+      if path.find((holder, r)) is some(at) {
+        behind = path[if at > 0 { at - 1 } else { path.size - 1 }]
+        prove target.has_pair(behind.0, r)
+          and before.has_pair(behind.0, behind.1)
+          and path.has(behind)
+      }
+
+      prove waiting.has_pair(holder, r)
+    }
+  }
+}
