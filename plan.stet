@@ -50,18 +50,72 @@ pub fn TwoWayMap.plan_to(self, target: TwoWayMap<L, R>, spare: R? = none) -> Lis
 // the same refusal. The work depends on the size of the batch, and not of the map.
 pub fn TwoWayMap.plan_batch(self, changes: [Change<L, R>], spare: R? = none) -> List<Step<L, R>>
     fails Refused<L, R> | NeedsSpare<L, R> {
+  // A batch that isn't refused has a final state, and plan_to's claims hold of any map that has it.
+  claim every target: TwoWayMap<L, R> {
+    if @ends_as(changes, target) {
+      (if succeeds {
+        @leads_to(result, target)
+          and @follows_rules(target, spare, result)
+          and (@can_use(target, spare) or @has_no_ring(target))
+      })
+        and if fails NeedsSpare { rings } {
+          not @can_use(target, spare) and @are_the_rings(target, rings)
+        }
+    }
+  }
+
   (wanted, leaving) = @judge(changes)
 
   // The pairs that stay share no key with those that go or come, so they only matter to the spare.
   going = @pairs_among(leaving, is_present: true)
   coming = @pairs_among(wanted, is_present: false)
-  going.plan_to(coming, if spare is some(key) and @has_right(key) { none } else { spare })
+  unused: R? = if spare is some(key) and @has_right(key) { none } else { spare }
+  prove every target: TwoWayMap<L, R> {
+    if @ends_as(changes, target) { @differs_by(target, going, coming) }
+  }
+
+  prove every target: TwoWayMap<L, R> {
+    if @ends_as(changes, target) {
+      @can_use(target, spare) == going.can_use(coming, unused)
+        and every ring: List<(L, R)> { @is_ring(target, ring) == going.is_ring(coming, ring) }
+    }
+  } by {
+    widen_rings(self, target, going, coming, spare)
+  }
+
+  steps = going.plan_to(coming, unused)
+  prove every target: TwoWayMap<L, R> {
+    if @ends_as(changes, target) {
+      @leads_to(steps, target) and @follows_rules(target, spare, steps)
+    }
+  } by {
+    widen_plan(self, target, going, coming, spare, unused, steps)
+  }
+
+  steps
 }
 
 // Makes a map of those of the pairs that this map has, or else of those that it doesn't.
 fn TwoWayMap.pairs_among(self, pairs: Set<(L, R)>, is_present: Bool) -> TwoWayMap<L, R> {
+  spec are_apart = every a in pairs {
+    every b in pairs { not collide(a, b) }
+  }
+
+  claim if are_apart {
+    every l: L, r: R {
+      result.has_pair(l, r) == (pairs.has((l, r)) and @has_pair(l, r) == is_present)
+    }
+  }
+
   var map = TwoWayMap<L, R>.new()
   for (left, right) in pairs {
+    invariant if are_apart {
+      every l: L, r: R {
+        map.has_pair(l, r)
+          == (pairs.has((l, r)) and not _rest.has((l, r)) and @has_pair(l, r) == is_present)
+      }
+    }
+
     if @has_pair(left, right) == is_present { _ = map.insert_or_displace(left, right) }
   }
 
@@ -357,6 +411,11 @@ fn take_ring<L: Key + Copy + Owned, R: Key + Copy + Owned>(
 }
 
 // The claims above are written in terms of these definitions, which are never compiled.
+
+// Whether `target` is the batch's final state.
+pub spec fn TwoWayMap.ends_as(self, changes: [Change<L, R>], target: TwoWayMap<L, R>) -> Bool {
+  every l: L, r: R { target.has_pair(l, r) == @ends_with(changes, (l, r)) }
+}
 
 // Whether each step is one that the two states call for, and their kinds are in order.
 pub spec fn TwoWayMap.follows_rules(

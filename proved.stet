@@ -1,5 +1,5 @@
 // Laws about several calls. This file is only here for its proofs, and users can't import it.
-import ./twoway { Change, Composition, IllegalStep, Pairs, Step, TwoWayMap, reverse_steps }
+import ./twoway { Change, Composition, IllegalStep, Pairs, Refused, Step, TwoWayMap, reverse_steps }
 
 // This covers the whole package. In twoway.stet, it would have every importer repeat the proofs.
 must not panic
@@ -118,6 +118,29 @@ pub fn a_plan_reaches_its_target(
   claim if succeeds { map == target }
 
   map.carry_out(map.plan_to(target, spare))
+}
+
+// Unless it lacks a spare, planning a batch and carrying it out ends just as applying it does.
+pub fn a_planned_batch_agrees_with_apply(
+  edit map: TwoWayMap<Text, Int>,
+  changes: [Change<Text, Int>],
+  spare: Int?,
+) -> Bool {
+  claim not fails IllegalStep { .. } and not fails Refused { .. }
+  claim if succeeds { result }
+
+  var applied = copy map
+  _ = applied.apply(changes) catch refused {
+    _ = map.plan_batch(changes, spare) catch failure {
+      return failure is Refused { collisions } and collisions == refused.collisions
+    }
+
+    return false
+  }
+
+  prove map.ends_as(changes, applied)
+  map.carry_out(map.plan_batch(changes, spare))
+  map == applied
 }
 
 // Wherever a store fails in a plan, it still has each pair that's in both states, and a partner for
@@ -261,4 +284,11 @@ pub fn plan_to(map: Numbers, target: Numbers, spare: Int?) -> List<Step<Int, Int
   claim terminates
 
   map.plan_to(target, spare)
+}
+
+pub fn plan_batch(map: Numbers, changes: [Change<Int, Int>], spare: Int?) -> List<Step<Int, Int>> {
+  claim never panics
+  claim terminates
+
+  map.plan_batch(changes, spare)
 }

@@ -446,3 +446,133 @@ proof fn close_ring<L: Key + Copy + Owned, R: Key + Copy + Owned>(
     }
   }
 }
+
+// Whether `going` is the pairs that only this map has, and `coming` those that only the target has.
+spec fn TwoWayMap.differs_by(
+  self,
+  target: TwoWayMap<L, R>,
+  going: TwoWayMap<L, R>,
+  coming: TwoWayMap<L, R>,
+) -> Bool {
+  every l: L, r: R {
+    going.has_pair(l, r) == (@has_pair(l, r) and not target.has_pair(l, r))
+      and coming.has_pair(l, r) == (target.has_pair(l, r) and not @has_pair(l, r))
+  }
+}
+
+// A key of a pair that goes or comes is in no pair that stays.
+proof fn widen_keys<L: Key + Copy + Owned, R: Key + Copy + Owned>(
+  first: TwoWayMap<L, R>,
+  target: TwoWayMap<L, R>,
+  going: TwoWayMap<L, R>,
+  coming: TwoWayMap<L, R>,
+) {
+  require first.differs_by(target, going, coming)
+  claim every l: L {
+    if going.has_left(l) or coming.has_left(l) {
+      first.right_of(l) == going.right_of(l) and target.right_of(l) == coming.right_of(l)
+    }
+  } by {
+    prove if first.right_of(l) is some(r) { first.has_pair(l, r) }
+    prove if target.right_of(l) is some(r) { target.has_pair(l, r) }
+    prove if going.right_of(l) is some(r) { going.has_pair(l, r) and first.has_pair(l, r) }
+    prove if coming.right_of(l) is some(r) { coming.has_pair(l, r) and target.has_pair(l, r) }
+  }
+
+  claim every r: R {
+    if going.has_right(r) or coming.has_right(r) or not first.has_right(r) {
+      first.left_of(r) == going.left_of(r) and target.left_of(r) == coming.left_of(r)
+    }
+  } by {
+    prove if first.left_of(r) is some(l) { first.has_pair(l, r) }
+    prove if target.left_of(r) is some(l) { target.has_pair(l, r) }
+    prove if going.left_of(r) is some(l) { going.has_pair(l, r) and first.has_pair(l, r) }
+    prove if coming.left_of(r) is some(l) { coming.has_pair(l, r) and target.has_pair(l, r) }
+  }
+}
+
+// The pairs that stay make no difference to the rings, or to a spare that none of them has.
+proof fn widen_rings<L: Key + Copy + Owned, R: Key + Copy + Owned>(
+  first: TwoWayMap<L, R>,
+  target: TwoWayMap<L, R>,
+  going: TwoWayMap<L, R>,
+  coming: TwoWayMap<L, R>,
+  spare: R?,
+) {
+  require first.differs_by(target, going, coming)
+  claim first.can_use(target, spare)
+    == (spare is some(key) and not first.has_right(key) and going.can_use(coming, spare))
+  claim every ring: List<(L, R)> { first.is_ring(target, ring) == going.is_ring(coming, ring) } by {
+    if first.is_ring(target, ring) {
+      prove every at in 0..ring.size { going.has_pair(ring[at].0, ring[at].1) } by {
+        ring_waits(first, target, ring, at)
+      }
+
+      prove every at in 1..ring.size { coming.has_pair(ring[at - 1].0, ring[at].1) } by {
+        ring_waits(first, target, ring, at - 1)
+      }
+
+      ring_waits(first, target, ring, ring.size - 1)
+      prove going.is_ring(coming, ring)
+    }
+  }
+
+  widen_keys(first, target, going, coming)
+}
+
+// Nor do they get in the way of a plan for the others.
+proof fn widen_plan<L: Key + Copy + Owned, R: Key + Copy + Owned>(
+  first: TwoWayMap<L, R>,
+  target: TwoWayMap<L, R>,
+  going: TwoWayMap<L, R>,
+  coming: TwoWayMap<L, R>,
+  spare: R?,
+  unused: R?,
+  steps: [Step<L, R>],
+) {
+  require first.differs_by(target, going, coming)
+  require if unused is some(key) { spare == key and not first.has_right(key) }
+  require going.accepts(steps) and going.follows_rules(coming, unused, steps)
+  claim first.accepts(steps) and first.follows_rules(target, spare, steps)
+  claim every l: L, r: R {
+    first.has_after(steps, (l, r))
+      == (going.has_after(steps, (l, r)) or (first.has_pair(l, r) and target.has_pair(l, r)))
+  }
+
+  if steps.last() is some(last) {
+    done = steps[..steps.size - 1]
+    widen_plan(first, target, going, coming, spare, unused, done)
+    widen_step(first, target, going, coming, spare, unused, last)
+    prove going.allows(done, last)
+    prove first.allows(done, last)
+  }
+}
+
+proof fn widen_step<L: Key + Copy + Owned, R: Key + Copy + Owned>(
+  first: TwoWayMap<L, R>,
+  target: TwoWayMap<L, R>,
+  going: TwoWayMap<L, R>,
+  coming: TwoWayMap<L, R>,
+  spare: R?,
+  unused: R?,
+  step: Step<L, R>,
+) {
+  require first.differs_by(target, going, coming) and going.calls_for(coming, unused, step)
+  require if unused is some(key) { spare == key and not first.has_right(key) }
+  claim first.calls_for(target, spare, step) by {
+    widen_keys(first, target, going, coming)
+    cases step
+  }
+
+  claim every l: L, r: R {
+    if first.has_pair(l, r) and target.has_pair(l, r) {
+      not step.takes_out((l, r)) and not step.is_blocked_by((l, r))
+    }
+  } by {
+    prove first.calls_for(target, spare, step)
+    cases step
+  }
+
+  widen_keys(first, target, going, coming)
+  prove first.calls_for(target, spare, step) by { cases step }
+}
