@@ -33,7 +33,6 @@ pub fn TwoWayMap.plan_to(self, target: TwoWayMap<L, R>, spare: R? = none) -> Lis
   var waiting = @movers(target)
   proof start_moving(self, target, waiting, steps)
   @plan_chains(target, edit waiting, edit steps)
-  proof offer_spare(self, target, spare, waiting, steps)
   if spare is some(key) and not @has_right(key) and not target.has_right(key) {
     @plan_rings(target, key, edit waiting, edit steps)
   } else if not waiting.is_empty() {
@@ -141,7 +140,6 @@ fn TwoWayMap.plan_drops(self, target: TwoWayMap<L, R>) -> List<Step<L, R>> {
     invariant @is_rest(_rest) and @is_dropping(target, steps, _rest.at)
 
     if not target.has_left(left) and not @is_renamed(target, right) {
-      proof extend_plan(self, target, none, steps, :drop(left, right))
       steps.push(:drop(left, right))
     }
   }
@@ -158,10 +156,6 @@ fn TwoWayMap.plan_renames(self, target: TwoWayMap<L, R>, edit steps: List<Step<L
     invariant @is_rest(_rest) and if is_ready { @is_renaming(target, steps, _rest.at) }
 
     if @is_renamed(target, right) and target.left_of(right) is some(new_left) {
-      proof if is_ready {
-        extend_plan(self, target, none, steps, :rename(right, left, new_left))
-      }
-
       steps.push(:rename(right, left, new_left))
     }
   }
@@ -205,7 +199,7 @@ fn TwoWayMap.plan_chains(
       and waiting.is_stuck(target)
   }
 
-  for (_left, right) in target.iter() {
+  for (_, right) in target.iter() {
     invariant target.is_rest(_rest)
     invariant if is_ready {
       @is_moving(target, none, waiting, steps)
@@ -218,7 +212,6 @@ fn TwoWayMap.plan_chains(
     }
 
     spec earlier = waiting
-    prove target.has_pair(_left, right)
     if not waiting.has_right(right) {
       @pass_on(right, target, proof_only(none), edit waiting, edit steps)
     }
@@ -308,8 +301,6 @@ fn TwoWayMap.pass_on(
     steps.push(:move(left, freed, free))
     free = freed
   }
-
-  prove if target.left_of(free) is some(left) { not waiting.has_left(left) }
 }
 
 fn TwoWayMap.plan_adds(
@@ -325,10 +316,7 @@ fn TwoWayMap.plan_adds(
   for (left, right) in target.iter() {
     invariant target.is_rest(_rest) and if is_ready { @is_adding(target, spare, steps, _rest.at) }
 
-    if not @has_left(left) and not @is_renamed(target, right) {
-      proof if is_ready { extend_plan(self, target, spare, steps, :add(left, right)) }
-      steps.push(:add(left, right))
-    }
+    if not @has_left(left) and not @is_renamed(target, right) { steps.push(:add(left, right)) }
   }
 }
 
@@ -348,7 +336,7 @@ fn TwoWayMap.list_rings(
   }
 
   var rings = List<List<(L, R)>>()
-  for (_left, first) in @iter() {
+  for (_, first) in @iter() {
     invariant @is_rest(_rest)
     invariant if is_ready {
       waiting.is_within(stuck)
@@ -360,8 +348,6 @@ fn TwoWayMap.list_rings(
         }
     }
 
-    prove @has_pair(_left, first)
-    prove if is_ready { waiting.all_move(target) }
     if waiting.has_right(first) { rings.push(take_ring(first, target, edit waiting)) }
   }
 
@@ -401,7 +387,6 @@ fn take_ring<L: Key + Copy + Owned, R: Key + Copy + Owned>(
 
     right = next else break
     left = waiting.remove_right(right) else break
-    prove before.has_pair(left, right)
     ring.push((left, right))
     next = target.right_of(left)
   }

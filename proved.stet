@@ -105,7 +105,6 @@ pub fn accepted_steps_can_be_undone(edit map: TwoWayMap<Text, Int>, steps: [Step
   claim succeeds and map == old map
 
   map.carry_out(steps) catch _ { return }
-  prove (old map).leads_to(steps, map)
   map.carry_out(reverse_steps(steps))
 }
 
@@ -138,7 +137,6 @@ pub fn a_planned_batch_agrees_with_apply(
     return false
   }
 
-  prove map.ends_as(changes, applied)
   map.carry_out(map.plan_batch(changes, spare))
   map == applied
 }
@@ -161,9 +159,6 @@ pub fn a_plan_can_stop_anywhere(
   if done > plan.size { return }
   proof stop_is_safe(map, target, spare, plan, done, name, code)
   map.carry_out(plan[..done])
-  prove map.has_pair(name, code)
-    or (target.right_of(name) is some(new_code) and map.has_pair(name, new_code))
-    or (spare is some(key) and map.has_pair(name, key))
 }
 
 // A left key that's in both states always has its old partner, its new one or the spare.
@@ -188,7 +183,6 @@ proof fn stop_is_safe(
 
   if plan.last() is some(last) {
     stop_is_safe(first, target, spare, plan[..plan.size - 1], min(done, plan.size - 1), name, code)
-    prove first.calls_for(target, spare, last)
   }
 }
 

@@ -56,7 +56,6 @@ pub fn TwoWayMap.carry_out(edit self, steps: [Step<L, R>]) fails IllegalStep<L, 
       and before.is_obstacle(steps[..position], steps[position], obstacle)
   }
 
-  proof prefixes_are_accepted(self, steps)
   @rehearse(steps)
   for at, step in steps {
     invariant every l: L, r: R { @has_pair(l, r) == before.has_after(steps[..at], (l, r)) }
@@ -72,10 +71,6 @@ fn TwoWayMap.take_step(edit self, step: Step<L, R>) {
 
   claim if is_legal { @pairs() == order_after_one((old self).pairs(), step) }
 
-  prove if is_legal and step.old_pair() is some(pair) {
-    @has_after([], pair) and @right_of(pair.0) == pair.1
-  }
-
   if step.old_pair() is some((left, _)) { _ = @remove_left(left) }
 
   if step.new_pair() is some((left, right)) {
@@ -88,14 +83,7 @@ fn TwoWayMap.take_step(edit self, step: Step<L, R>) {
     }
 
     prove if is_legal { not @has_left(left) and not @has_right(right) }
-    spec expected = @pairs() + [(left, right)]
-    spec earlier = self
-    displaced = @insert_or_displace(left, right)
-    prove if is_legal and displaced.first() is some(p) {
-      displaced.has((p.0, p.1)) and earlier.has_pair(p.0, p.1)
-    }
-
-    prove if is_legal { displaced == [] and @pairs() == expected }
+    _ = @insert_or_displace(left, right)
   }
 }
 

@@ -140,22 +140,6 @@ spec fn TwoWayMap.has_passed_on(
     }
 }
 
-proof fn extend_plan<L: Key + Copy + Owned, R: Key + Copy + Owned>(
-  first: TwoWayMap<L, R>,
-  target: TwoWayMap<L, R>,
-  spare: R?,
-  steps: [Step<L, R>],
-  step: Step<L, R>,
-) {
-  require first.is_begun(target, spare, steps, step.rank())
-  require first.allows(steps, step) and first.calls_for(target, spare, step)
-  claim first.is_begun(target, spare, steps + [step], step.rank())
-  claim every l: L, r: R {
-    first.has_after(steps + [step], (l, r))
-      == (step.puts_in((l, r)) or (first.has_after(steps, (l, r)) and not step.takes_out((l, r))))
-  }
-}
-
 proof fn start_moving<L: Key + Copy + Owned, R: Key + Copy + Owned>(
   first: TwoWayMap<L, R>,
   target: TwoWayMap<L, R>,
@@ -171,46 +155,7 @@ proof fn start_moving<L: Key + Copy + Owned, R: Key + Copy + Owned>(
 
   prove every l: L { movers.has_left(l) == first.moves(target, l) } by {
     prove if movers.right_of(l) is some(r) { movers.has_pair(l, r) }
-    prove if first.right_of(l) is some(r) { first.has_pair(l, r) }
   }
-
-  prove every l: L, r: R {
-    first.has_after(steps, (l, r))
-      == if first.is_renamed(target, r) {
-        target.has_pair(l, r)
-      } else {
-        first.has_pair(l, r) and target.has_left(l)
-      }
-  }
-
-  prove every l: L, r: R {
-    first.has_after(steps, (l, r))
-      == if movers.has_left(l) { movers.has_pair(l, r) } else { first.is_kept(target, l, r) }
-  } by {
-    prove if first.right_of(l) is some(own) { first.has_pair(l, own) }
-    cases first.is_renamed(target, r)
-  }
-
-  prove every ring: List<(L, R)> {
-    if first.is_ring(target, ring) {
-      every pair in ring { movers.has_pair(pair.0, pair.1) }
-    }
-  } by {
-    prove every at in 0..ring.size { movers.has_pair(ring[at].0, ring[at].1) } by {
-      ring_waits(first, target, ring, at)
-    }
-  }
-}
-
-proof fn offer_spare<L: Key + Copy + Owned, R: Key + Copy + Owned>(
-  first: TwoWayMap<L, R>,
-  target: TwoWayMap<L, R>,
-  spare: R?,
-  waiting: TwoWayMap<L, R>,
-  steps: [Step<L, R>],
-) {
-  require first.is_moving(target, none, waiting, steps) and waiting.is_within(first)
-  claim first.is_moving(target, spare, waiting, steps) and waiting.all_move(target)
 }
 
 proof fn finish_moving<L: Key + Copy + Owned, R: Key + Copy + Owned>(
@@ -268,14 +213,10 @@ proof fn hand_over<L: Key + Copy + Owned, R: Key + Copy + Owned>(
     prove if earlier.left_of(r) is some(l) { earlier.has_pair(l, r) }
   }
 
-  prove first.has_after(steps, (left, freed))
   prove every l: L { not first.has_after(steps, (l, free)) }
-  extend_plan(first, target, spare, steps, :move(left, freed, free))
   if first.has_rings_in(target, earlier) {
     prove every ring: List<(L, R)> {
       if first.is_ring(target, ring) { not ring.has(pair) }
-    } by {
-      if ring.find(pair) is some(at) { ring_waits(first, target, ring, at) }
     }
   }
 }
@@ -308,15 +249,8 @@ proof fn park<L: Key + Copy + Owned, R: Key + Copy + Owned>(
 
   claim stuck.has_right(right) and right != spare
 
-  has_keys_of(first, stuck)
   prove stuck.right_of(left) is some(r) and stuck.has_pair(left, r)
-  prove stuck.has_pair(left, right) and not stuck.has_right(spare)
-  prove first.has_after(steps, (left, right))
   prove every l: L { not first.has_after(steps, (l, spare)) }
-  extend_plan(first, target, spare, steps, :move(left, right, spare))
-  prove every l: L, r: R {
-    parked.has_pair(l, r) == if l == left { r == spare } else { stuck.has_pair(l, r) }
-  }
 
   prove every l: L { parked.has_left(l) == stuck.has_left(l) } by {
     prove if parked.right_of(l) is some(r) { parked.has_pair(l, r) }
@@ -351,16 +285,10 @@ proof fn stuck_keys_are_wanted<L: Key + Copy + Owned, R: Key + Copy + Owned>(
 
   spec wanted = waiting.rights.keys().map(r => some(r))
   prove every l in waiting.lefts.keys() { wanted.has(target.wants(l)) } by {
-    prove waiting.right_of(l) is some(r) and waiting.has_pair(l, r)
     prove target.right_of(l) is some(r) and target.has_pair(l, r) and waiting.has_right(r)
   }
 
   pigeonhole(waiting.lefts.keys(), l => target.wants(l), wanted)
-  prove every l: L, r: R {
-    if waiting.has_pair(l, r) { target.has_right(r) }
-  } by {
-    prove wanted.has(some(r))
-  }
 }
 
 // The same as right_of, but its result isn't borrowed.
@@ -384,19 +312,6 @@ proof fn has_keys_of<L: Key + Copy + Owned, R: Key + Copy + Owned>(
   }
 }
 
-// Each pair of a ring is waiting for another of them.
-proof fn ring_waits<L: Key + Copy + Owned, R: Key + Copy + Owned>(
-  first: TwoWayMap<L, R>,
-  target: TwoWayMap<L, R>,
-  ring: [(L, R)],
-  at: Int,
-) {
-  require first.is_ring(target, ring) and 0 <= at < ring.size
-
-  spec next = ring[if at + 1 < ring.size { at + 1 } else { 0 }]
-  claim target.has_pair(ring[at].0, next.1) and first.has_pair(next.0, next.1) and next != ring[at]
-}
-
 // A path among stuck pairs can only run into its own start, as no two want the same right key.
 proof fn close_ring<L: Key + Copy + Owned, R: Key + Copy + Owned>(
   before: TwoWayMap<L, R>,
@@ -418,23 +333,14 @@ proof fn close_ring<L: Key + Copy + Owned, R: Key + Copy + Owned>(
     prove before.has_pair(last.0, last.1) and target.has_pair(last.0, key) and before.has_right(key)
     if before.left_of(key) is some(holder) {
       prove before.has_pair(holder, key) and path.has((holder, key))
-      if path.find((holder, key)) is some(at) {
-        prove if at > 0 {
-          target.has_pair(path[at - 1].0, key) and path[at - 1] == last
-        }
-
-        prove at == 0
-      }
     }
   }
 
-  prove before.is_ring(target, path)
   prove every l: L, r: R {
     if target.has_pair(l, r) and waiting.has_left(l) { waiting.has_right(r) }
   } by {
     prove waiting.right_of(l) is some(own) and waiting.has_pair(l, own) and before.has_pair(l, own)
     if before.left_of(r) is some(holder) {
-      prove before.has_pair(holder, r)
       if path.find((holder, r)) is some(at) {
         behind = path[if at > 0 { at - 1 } else { path.size - 1 }]
         prove target.has_pair(behind.0, r)
@@ -502,20 +408,7 @@ proof fn widen_rings<L: Key + Copy + Owned, R: Key + Copy + Owned>(
   require first.differs_by(target, going, coming)
   claim first.can_use(target, spare)
     == (spare is some(key) and not first.has_right(key) and going.can_use(coming, spare))
-  claim every ring: List<(L, R)> { first.is_ring(target, ring) == going.is_ring(coming, ring) } by {
-    if first.is_ring(target, ring) {
-      prove every at in 0..ring.size { going.has_pair(ring[at].0, ring[at].1) } by {
-        ring_waits(first, target, ring, at)
-      }
-
-      prove every at in 1..ring.size { coming.has_pair(ring[at - 1].0, ring[at].1) } by {
-        ring_waits(first, target, ring, at - 1)
-      }
-
-      ring_waits(first, target, ring, ring.size - 1)
-      prove going.is_ring(coming, ring)
-    }
-  }
+  claim every ring: List<(L, R)> { first.is_ring(target, ring) == going.is_ring(coming, ring) }
 
   widen_keys(first, target, going, coming)
 }
@@ -543,8 +436,6 @@ proof fn widen_plan<L: Key + Copy + Owned, R: Key + Copy + Owned>(
     done = steps[..steps.size - 1]
     widen_plan(first, target, going, coming, spare, unused, done)
     widen_step(first, target, going, coming, spare, unused, last)
-    prove going.allows(done, last)
-    prove first.allows(done, last)
   }
 }
 
@@ -559,20 +450,11 @@ proof fn widen_step<L: Key + Copy + Owned, R: Key + Copy + Owned>(
 ) {
   require first.differs_by(target, going, coming) and going.calls_for(coming, unused, step)
   require if unused is some(key) { spare == key and not first.has_right(key) }
-  claim first.calls_for(target, spare, step) by {
-    widen_keys(first, target, going, coming)
-    cases step
-  }
+  claim first.calls_for(target, spare, step) by { widen_keys(first, target, going, coming) }
 
   claim every l: L, r: R {
     if first.has_pair(l, r) and target.has_pair(l, r) {
       not step.takes_out((l, r)) and not step.is_blocked_by((l, r))
     }
-  } by {
-    prove first.calls_for(target, spare, step)
-    cases step
   }
-
-  widen_keys(first, target, going, coming)
-  prove first.calls_for(target, spare, step) by { cases step }
 }

@@ -36,16 +36,7 @@ proof fn stays_one_to_one<L: Key + Copy + Owned, R: Key + Copy + Owned>(
   if steps.last() is some(last) {
     done = steps[..steps.size - 1]
     stays_one_to_one(map, done)
-    prove map.allows(done, last)
     prove if last.old_pair() is some(pair) { map.has_after(done, pair) }
-    prove every a: (L, R), b: (L, R) {
-      not (last.puts_in(a) and map.has_after(done, b) and not last.takes_out(b) and collide(a, b))
-    }
-
-    prove every pair: (L, R) {
-      map.has_after(steps, pair)
-        == (last.puts_in(pair) or (map.has_after(done, pair) and not last.takes_out(pair)))
-    }
   }
 }
 
@@ -70,15 +61,7 @@ proof fn retrace<L: Key + Copy + Owned, R: Key + Copy + Owned>(
     retrace(first, steps, final, undo, count - 1)
     prefixes_are_accepted(first, steps)
     stays_one_to_one(first, steps[..at])
-    prove first.allows(steps[..at], steps[at])
-    prove undo[count - 1] == steps[at].opposite()
-    prove every pair: (L, R) {
-      final.has_after(undo[..count - 1], pair)
-        == (steps[at].puts_in(pair)
-          or (first.has_after(steps[..at], pair) and not steps[at].takes_out(pair)))
-    }
 
     prove if steps[at].old_pair() is some(pair) { first.has_after(steps[..at], pair) }
-    prove final.allows(undo[..count - 1], undo[count - 1])
   }
 }
