@@ -38,16 +38,7 @@
   has at most two, with its left key's first.
 - The inverse keeps the map's order. A composition's joined pairs are in the first map's order, and
   the unmatched ones are in their own map's.
-- A step is legal if the map has the pair that it takes out, and no pair holds a key that it brings
-  in. A list with an illegal step is refused whole, with the first such step's position from 0, and
-  the missing pair or else the pairs then in its way, once each, with the left key's first.
-- A step orders the map's pairs as a removal and then an insertion would.
-- A plan moves each left key that's in both states and changes partner. It renames each right key
-  whose old partner isn't in the final state and whose new one wasn't in the first. It drops or adds
-  the other pairs that differ. Drops come first, then renames, moves and adds.
-- Each ring costs one extra move, to the spare. If there's a ring, and the spare is missing or is a
-  right key in either state, planning is refused with every ring's present pairs. In a ring's list,
-  each pair is waiting for the next one's right key, and the last for the first's.
+- In a refusal's list for a ring, each pair is waiting for the next one's right key, and the last for
+  the first's.
 - Rings are taken in the map's order, or for a batch in the order that it takes pairs out. Each
   ring's earliest pair is listed first, or goes to the spare.
-- Planning a batch that would be refused gives that same refusal, before any ring is judged.

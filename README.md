@@ -72,7 +72,8 @@ with it. The blocker is a pair that stays in the map, or else the batch's first 
 Each collision holds its own copies of both pairs.
 
 A Stet function can't pass on both a `Refused<Text, Int>` and a `Refused<Int, Text>`. If yours uses
-maps of different types, catch one of the refusals and convert it, as the demo does.
+maps of different types, catch one of the refusals and convert it, as the demo does. The same goes
+for `IllegalStep` and `NeedsSpare`, below.
 
 ## Steps
 A map often mirrors a store that changes one row at a time, such as a table with two unique columns.
@@ -113,6 +114,19 @@ later to its new partner, so each ring costs one extra move. If there's a ring, 
 missing or is a right key in either state, planning fails with `NeedsSpare`, whose `rings` lists each
 ring's present pairs. With no ring, the spare is ignored.
 
+```stet
+plan = codes.plan_to(target, spare: -1)
+for done, step in plan {
+  write_row(step) catch failure {
+    // Bring the map level with the store. Or roll the store back, by reverse_steps(plan[..done]).
+    codes.carry_out(plan[..done])
+    fail failure
+  }
+}
+
+codes.carry_out(plan)
+```
+
 ## What's proved
 - Looking up a key and then its partner returns the original key, from either side.
 - A displacing insertion adds its pair, and hands back exactly the pairs that it removed. Those are
@@ -133,6 +147,18 @@ ring's present pairs. With no ring, the spare is ignored.
   a pair that the map already has as the `wanted` one.
 - Insertions and removals keep the order that's described above, and an insertion names the left
   key's pair first. The inverse and a composition keep the order of the maps that they came from.
+- Steps are accepted exactly when each is legal in its turn, and leave the pairs and the order that
+  are described above. Refused steps change nothing, not even the order. The refusal has the first
+  illegal step's position, and its missing pair or else just the pairs in its way, the left key's first.
+- After accepted steps, their reverse is accepted and brings back the same pairs.
+- Each step of a plan is legal in its turn, and the last leaves exactly the state that was asked for.
+  Its drops, renames and adds are the ones described above, each move is to the key's new partner or
+  to the spare, and the kinds are in order.
+- A plan never touches a pair that's in both states. Wherever it's stopped, a left key that's in both
+  has a partner.
+- Planning fails with `NeedsSpare` exactly when there's a ring and no unused spare. The refusal lists
+  every ring once, and nothing else.
+- Planning a batch fails with `Refused` exactly when `apply` does, and with the same collisions.
 - Apart from printing, no call panics or loops forever, though one can run out of memory.
 - With Int keys, lookups, removals, `==`, `iter()` and inverting a map that isn't used again
   allocate nothing. Removing a Text key does allocate, as does looking one up by a Str.
@@ -146,14 +172,19 @@ rely on std's claims about Set, and say nothing about how long a call takes.
 - Other key types, searching by a Str or a slice, and printing.
 - The order of the pairs after a batch or `of_pairs`, and of the pairs or collisions that they list.
 - Which of the colliding pairs a refused batch or `of_pairs` gives as the `blocker`.
-- Speed. test/scaling.stet checks that lookups, insertions, removals and batches of up to 130 changes
-  are about as quick on a large map as on a small one. test/large.stet runs the map on a million
-  pairs, and prints its times.
+- That each ring costs exactly one extra move, and that no other move goes to the spare.
+- The order of the rings in a refusal, and which pair of each comes first or goes to the spare.
+- Speed. test/scaling.stet checks that lookups, insertions, removals, and batches, planned batches
+  and steps of up to 130 changes are about as quick on a large map as on a small one. test/large.stet
+  runs the map on a million pairs, and prints its times. test/large_plans.stet plans and carries out
+  a million moves, and allows ten seconds for each case.
 - That a program which adds the package can be released, even if it says `must not panic` or
   `must terminate`, which test/importer.sh tries. Under `must not panic`, a release repeats some of
   the proofs for its own key types. Those can fail for `()` and for a bare optional, so wrap an
   optional key in a record.
 
 tests/model.tests compares the map with a plain list of pairs, tests/sizes.tests tries every size up
-to 130 and a few in the thousands, and tests/keys.tests tries borrowed and optional keys. None of
-the rules above rests on a check at run time.
+to 130 and a few in the thousands, and tests/keys.tests tries borrowed and optional keys.
+tests/step_model.tests and tests/plan_model.tests judge steps and plans on plain lists, including
+every plan between maps with four keys on a side. None of the rules above rests on a check at run
+time.
