@@ -1,11 +1,7 @@
 # Notes
 
 ## Open questions
-- **Is a step legal if its old and new keys are the same,** as in "move ann from 1 to 1"? Here it
-  isn't, since a pair holds the key that it brings in. The refusal has (ann, 1) in its way.
-- **Are equal maps in different orders "the same input" to a plan?** Here they aren't, since keys
-  needn't have an order to sort by. Their plans can differ in the order within a kind of step, and in
-  which of a ring's keys goes to the spare.
+None.
 
 ## Rules that must always hold
 1. Looking up a key and then looking up its partner returns the original key, from either side.
@@ -23,6 +19,10 @@
     partner.
 12. Refused steps change nothing, not even the order. After accepted steps, their reverse is accepted
     and brings back the same pairs.
+13. Planning is refused for want of a spare exactly when there's a ring, and the spare is missing or
+    is a right key in both states.
+14. An input that has no ring, or whose spare is in neither state, gives the very same plan as it did
+    when no other spare was accepted.
 
 ## Other rules
 - A batch never takes a partner from a key that it doesn't mention. It's refused, unless it also
@@ -42,3 +42,8 @@
   the first's.
 - Rings are taken in the map's order, or for a batch in the order that it takes pairs out. Each
   ring's earliest pair is listed first, or goes to the spare.
+- Rings are broken after the other moves, or before them if the spare is a right key of the final
+  state, since one of those moves may take it.
+- A move or a rename to the same key is illegal. The refusal has that very pair in its way.
+- Equal maps in different orders may give different plans. Those can differ in the order within a
+  kind of step, and in which of a ring's keys goes to the spare.
