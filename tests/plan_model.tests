@@ -8,7 +8,7 @@ fn right_of(pairs: [Pair], left: Int) -> Int? { pairs.first_where(pair => pair.0
 
 fn left_of(pairs: [Pair], right: Int) -> Int? { pairs.first_where(pair => pair.1 == right)?.0 }
 
-// The steps that the two states call for, in no particular order and with every move made directly.
+// The steps that the two states call for, with the kinds mixed and every move made directly.
 fn direct_steps(first: [Pair], final: [Pair]) -> Steps {
   var steps = Steps(), renamed = List<Int>()
   for (left, right) in first {
@@ -61,6 +61,42 @@ table rank(step: Step<Int, Int>) -> Int {
   :add(_, _)       => 3
 }
 
+// The moves that aren't in rings. Each right key of the final state that's free in its turn goes to
+// the pair that's waiting for it, and the key that this frees goes on in the same way.
+fn chain_moves(first: [Pair], final: [Pair]) -> Steps {
+  var waiting = first.filter(pair => right_of(final, pair.0) is not none and not final.has(pair))
+  var moves = Steps()
+  for (_, right) in final {
+    if left_of(waiting, right) is not none { continue }
+    var free = right
+    while left_of(final, free) is some(left) and right_of(waiting, left) is some(freed) {
+      moves.push(:move(left, freed, free))
+      waiting.retain(pair => pair.0 != left)
+      free = freed
+    }
+  }
+
+  moves
+}
+
+// A ring's first left key waits on the spare while the others move, from the last one back.
+fn ring_moves(ring: [Pair], spare: Int) -> Steps {
+  var moves: Steps = [:move(ring[0].0, ring[0].1, spare)]
+  for at in reverse 1..ring.size {
+    moves.push(:move(ring[at].0, ring[at].1, ring[(at + 1) % ring.size].1))
+  }
+
+  moves + [:move(ring[0].0, spare, ring[1].1)]
+}
+
+// The whole plan, step for step. An input has to go on giving the plan that it gave before.
+fn exact_plan(first: [Pair], final: [Pair], spare: Int?) -> Steps {
+  others = direct_steps(first, final).filter(step => step is not :move(_, _, _))
+  chains = chain_moves(first, final)
+  rings = rings_of(first, final).flat_map(ring => ring_moves(ring, spare else panic("no spare")))
+  (others + chains + rings).sorted_by(step => rank(step))
+}
+
 fn expect_plan(
   first: [Pair],
   final: [Pair],
@@ -76,6 +112,7 @@ fn expect_plan(
 
   expect rings.is_empty() or has_spare
   expect plan == make_plan() and plan.map(step => rank(step)).is_sorted()
+  expect plan == exact_plan(first, final, spare)
 
   // In each ring, the earliest left key goes by way of the spare.
   var expected = direct_steps(first, final)
