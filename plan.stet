@@ -14,8 +14,8 @@ NeedsSpare<L: Shown + Owned, R: Shown + Owned> is Shown {
 // Returns legal steps that lead from this map to the target: drops, then renames, moves and adds.
 // The work is in proportion to the two maps.
 //
-// Moves that wait on each other in a ring need a `spare` right key that neither map has. One of the
-// ring's left keys holds it while the others move. If there's no ring, the spare is ignored.
+// Moves that wait on each other in a ring need a `spare` right key that the target lacks. One of
+// the ring's left keys holds it while the others move. If there's no ring, the spare is ignored.
 pub fn TwoWayMap.plan_to(self, target: TwoWayMap<L, R>, spare: R? = none) -> List<Step<L, R>>
     fails NeedsSpare<L, R> {
   claim if succeeds {
@@ -33,11 +33,14 @@ pub fn TwoWayMap.plan_to(self, target: TwoWayMap<L, R>, spare: R? = none) -> Lis
   var waiting = @movers(target)
   proof start_moving(self, target, waiting, steps)
   @plan_chains(target, edit waiting, edit steps)
-  if spare is some(key) and not @has_right(key) and not target.has_right(key) {
-    @plan_rings(target, key, edit waiting, edit steps)
-  } else if not waiting.is_empty() {
-    prove waiting.has_pair(waiting.pair_at(0).0, waiting.pair_at(0).1)
-    fail NeedsSpare { rings: @list_rings(target, waiting) }
+  if not waiting.is_empty() {
+    if spare is some(key) and not target.has_right(key) {
+      // If this map has the spare, a drop or a chain has freed it by now.
+      @plan_rings(target, key, edit waiting, edit steps)
+    } else {
+      prove waiting.has_pair(waiting.pair_at(0).0, waiting.pair_at(0).1)
+      fail NeedsSpare { rings: @list_rings(target, waiting) }
+    }
   }
 
   proof finish_moving(self, target, spare, waiting, steps)
@@ -68,27 +71,28 @@ pub fn TwoWayMap.plan_batch(self, changes: [Change<L, R>], spare: R? = none) -> 
   // The pairs that stay share no key with those that go or come, so they only matter to the spare.
   going = @pairs_among(leaving, is_present: true)
   coming = @pairs_among(wanted, is_present: false)
-  unused: R? = if spare is some(key) and @has_right(key) { none } else { spare }
+  stays = spare is some(key) and @has_right(key) and not going.has_right(key)
+  offered: R? = if stays { none } else { spare }
   prove every target: TwoWayMap<L, R> {
     if @ends_as(changes, target) { @differs_by(target, going, coming) }
   }
 
   prove every target: TwoWayMap<L, R> {
     if @ends_as(changes, target) {
-      @can_use(target, spare) == going.can_use(coming, unused)
+      @can_use(target, spare) == going.can_use(coming, offered)
         and every ring: List<(L, R)> { @is_ring(target, ring) == going.is_ring(coming, ring) }
     }
   } by {
     widen_rings(self, target, going, coming, spare)
   }
 
-  steps = going.plan_to(coming, unused)
+  steps = going.plan_to(coming, offered)
   prove every target: TwoWayMap<L, R> {
     if @ends_as(changes, target) {
       @leads_to(steps, target) and @follows_rules(target, spare, steps)
     }
   } by {
-    widen_plan(self, target, going, coming, spare, unused, steps)
+    widen_plan(self, target, going, coming, spare, offered, steps)
   }
 
   steps
@@ -437,8 +441,7 @@ pub spec fn TwoWayMap.calls_for(
       and not target.has_left(old_left)
       and not @has_left(new_left)
     :move(left, _, new_right) => @moves(target, left)
-      and (target.has_pair(left, new_right)
-        or (spare == new_right and not @has_right(new_right) and not target.has_right(new_right)))
+      and (target.has_pair(left, new_right) or (spare == new_right and @can_use(target, spare)))
     :add(left, right) => target.has_pair(left, right)
       and not @has_left(left)
       and if @left_of(right) is some(old_left) { target.has_left(old_left) }
@@ -446,7 +449,7 @@ pub spec fn TwoWayMap.calls_for(
 }
 
 pub spec fn TwoWayMap.can_use(self, target: TwoWayMap<L, R>, spare: R?) -> Bool {
-  spare is some(key) and not @has_right(key) and not target.has_right(key)
+  spare is some(key) and not target.has_right(key)
 }
 
 // Whether these are different pairs of this map, each of which is to get the next one's right key.

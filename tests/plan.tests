@@ -57,6 +57,30 @@ test "a spare that only the target has won't do" {
     == [:move("ann", 1, 8), :move("bob", 2, 1), :move("ann", 8, 2), :add("cy", 9)]
 }
 
+fn three() -> Codes { Codes.of_pairs([("ann", 1), ("bob", 2), ("cy", 3)]) }
+
+test "a key that's dropped can be the spare" {
+  expect three().plan_to(Codes.of_pairs([("ann", 2), ("bob", 1)]), spare: 3)
+    == [:drop("cy", 3), :move("ann", 1, 3), :move("bob", 2, 1), :move("ann", 3, 2)]
+}
+
+test "a key that a move gives up can be the spare, after that move" {
+  expect three().plan_to(Codes.of_pairs([("ann", 2), ("bob", 1), ("cy", 4)]), spare: 3)
+    == [:move("cy", 3, 4), :move("ann", 1, 3), :move("bob", 2, 1), :move("ann", 3, 2)]
+}
+
+test "a key that's renamed is in both states, so it can't be the spare" {
+  (codes, target) = (three(), Codes.of_pairs([("ann", 2), ("bob", 1), ("cyril", 3)]))
+  expect codes.plan_to(target, spare: 3) fails NeedsSpare { rings: [[("ann", 1), ("bob", 2)]] }
+}
+
+test "with no ring, the spare is ignored" {
+  codes = Codes.of_pairs([("ann", 1), ("cy", 3)])
+  target = Codes.of_pairs([("bob", 2), ("cy", 3)])
+  expect codes.plan_to(target, spare: each(none, some(1), some(2), some(3)))
+    == [:drop("ann", 1), :add("bob", 2)]
+}
+
 test "without an unused spare, rings are refused, each with its present pairs" {
   (codes, target) = (five(), five_in_two_rings())
   expect codes.plan_to(target, spare: each(none, some(5))) fails NeedsSpare {
@@ -103,4 +127,20 @@ test "a batch's spare can't belong to a pair that the batch leaves alone" {
   expect codes.plan_batch(changes, spare: 5) fails NeedsSpare { rings: [[("a", 1), ("b", 2)]] }
   expect codes.plan_batch(changes, spare: 6)
     == [:move("a", 1, 6), :move("b", 2, 1), :move("a", 6, 2)]
+}
+
+test "a batch's spare can belong to a pair that the batch removes" {
+  codes = three()
+  expect codes.plan_batch(trade() + [:remove_left("cy")], spare: 3)
+    == [:drop("cy", 3), :move("ann", 1, 3), :move("bob", 2, 1), :move("ann", 3, 2)]
+  expect codes.plan_batch(trade(), spare: 3) fails NeedsSpare { rings: [[("ann", 1), ("bob", 2)]] }
+  expect codes.plan_batch([:reassign_left("ann", 2)], spare: 3) fails Refused {
+    collisions: [Collision { wanted: ("ann", 2), blocker: ("bob", 2) }],
+  }
+}
+
+test "a batch's spare can't be a key that the batch takes out and hands back or on" {
+  codes = three()
+  changes = trade() + [:remove_left("cy"), :reassign_left(each("cy", "cyril"), 3)]
+  expect codes.plan_batch(changes, spare: 3) fails NeedsSpare { rings: [[("ann", 1), ("bob", 2)]] }
 }

@@ -104,7 +104,7 @@ fn expect_plan(
   make_plan: fn() -> Steps fails NeedsSpare<Int, Int>,
 ) {
   rings = rings_of(first, final)
-  has_spare = spare is some(key) and left_of(first, key) is none and left_of(final, key) is none
+  has_spare = spare is some(key) and left_of(final, key) is none
   plan = make_plan() catch refused {
     expect not rings.is_empty() and not has_spare and refused.rings == rings
     return
