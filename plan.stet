@@ -1,8 +1,8 @@
 part of twoway
 
-// The failure of a plan whose moves wait on each other in circles, and that has no unused spare
-// key. Each ring lists its present pairs. Each of those is waiting for the next one's right key,
-// and the last for the first's.
+// The failure of a plan whose moves wait on each other in circles, and whose spare key is missing
+// or is in both states. Each ring lists its present pairs. Each of those is waiting for the next
+// one's right key, and the last for the first's.
 pub data NeedsSpare<L: Owned, R: Owned> { rings: List<List<(L, R)>> }
 
 NeedsSpare<L: Shown + Owned, R: Shown + Owned> is Shown {
@@ -14,7 +14,7 @@ NeedsSpare<L: Shown + Owned, R: Shown + Owned> is Shown {
 // Returns legal steps that lead from this map to the target: drops, then renames, moves and adds.
 // The work is in proportion to the two maps.
 //
-// Moves that wait on each other in a ring need a `spare` right key that the target lacks. One of
+// Moves that wait on each other in a ring need a `spare` right key that isn't in both maps. One of
 // the ring's left keys holds it while the others move. If there's no ring, the spare is ignored.
 pub fn TwoWayMap.plan_to(self, target: TwoWayMap<L, R>, spare: R? = none) -> List<Step<L, R>>
     fails NeedsSpare<L, R> {
@@ -32,11 +32,17 @@ pub fn TwoWayMap.plan_to(self, target: TwoWayMap<L, R>, spare: R? = none) -> Lis
 
   var waiting = @movers(target)
   proof start_moving(self, target, waiting, steps)
+  first_move = steps.size
   @plan_chains(target, edit waiting, edit steps)
   if not waiting.is_empty() {
     if spare is some(key) and not target.has_right(key) {
       // If this map has the spare, a drop or a chain has freed it by now.
       @plan_rings(target, key, edit waiting, edit steps)
+    } else if spare is some(key) and not @has_right(key) {
+      // A chain may end up holding the spare, so the rings go first. They share no other key.
+      chains = steps.split_off(first_move)
+      @plan_rings(target, key, edit waiting, edit steps)
+      steps.append(chains)
     } else {
       prove waiting.has_pair(waiting.pair_at(0).0, waiting.pair_at(0).1)
       fail NeedsSpare { rings: @list_rings(target, waiting) }
@@ -449,7 +455,7 @@ pub spec fn TwoWayMap.calls_for(
 }
 
 pub spec fn TwoWayMap.can_use(self, target: TwoWayMap<L, R>, spare: R?) -> Bool {
-  spare is some(key) and not target.has_right(key)
+  spare is some(key) and not (@has_right(key) and target.has_right(key))
 }
 
 // Whether these are different pairs of this map, each of which is to get the next one's right key.

@@ -49,10 +49,11 @@ test "one spare serves every ring, for one extra move each" {
   expect codes == five_in_two_rings()
 }
 
-test "a spare that only the target has won't do" {
+test "a key that's added can be the spare" {
   codes = Codes.of_pairs([("ann", 1), ("bob", 2)])
   target = Codes.of_pairs([("ann", 2), ("bob", 1), ("cy", 9)])
-  expect codes.plan_to(target, spare: 9) fails NeedsSpare { rings: [[("ann", 1), ("bob", 2)]] }
+  expect codes.plan_to(target, spare: 9)
+    == [:move("ann", 1, 9), :move("bob", 2, 1), :move("ann", 9, 2), :add("cy", 9)]
   expect codes.plan_to(target, spare: 8)
     == [:move("ann", 1, 8), :move("bob", 2, 1), :move("ann", 8, 2), :add("cy", 9)]
 }
@@ -69,6 +70,37 @@ test "a key that a move gives up can be the spare, after that move" {
     == [:move("cy", 3, 4), :move("ann", 1, 3), :move("bob", 2, 1), :move("ann", 3, 2)]
 }
 
+test "a key that a move takes can be the spare, before that move's chain" {
+  codes = Codes.of_pairs([("cy", 3), ("dee", 4), ("ann", 1), ("bob", 2)])
+  target = Codes.of_pairs([("cy", 4), ("dee", 5), ("ann", 2), ("bob", 1)])
+  expect codes.plan_to(target, spare: 5) == [
+    :move("ann", 1, 5),
+    :move("bob", 2, 1),
+    :move("ann", 5, 2),
+    :move("dee", 4, 5),
+    :move("cy", 3, 4),
+  ]
+
+  // One move frees this key and the next takes it, but it's in both states.
+  expect codes.plan_to(target, spare: 4) fails NeedsSpare { rings: [[("ann", 1), ("bob", 2)]] }
+}
+
+test "whichever spare serves the rings, the other steps are the same" {
+  var codes = Codes.of_pairs(five().pairs() + [("f", 6)])
+  target = Codes.of_pairs(five_in_two_rings().pairs() + [("g", 7)])
+  expect codes.plan_to(target, spare: each(none, some(5))) fails NeedsSpare {
+    rings: [[("a", 1), ("b", 2)], [("c", 3), ("d", 4), ("e", 5)]],
+  }
+
+  spare = each(6, 7, 8)
+  plan = codes.plan_to(target, spare)
+  expect plan.size == 9 and plan[0] == :drop("f", 6) and plan[8] == :add("g", 7)
+  expect plan[1..8].all(step => step is :move(_, _, _))
+  expect plan.count(step => step is :move(_, _, right) and right == spare) == 2
+  codes.carry_out(plan)
+  expect codes == target
+}
+
 test "a key that's renamed is in both states, so it can't be the spare" {
   (codes, target) = (three(), Codes.of_pairs([("ann", 2), ("bob", 1), ("cyril", 3)]))
   expect codes.plan_to(target, spare: 3) fails NeedsSpare { rings: [[("ann", 1), ("bob", 2)]] }
@@ -79,6 +111,12 @@ test "with no ring, the spare is ignored" {
   target = Codes.of_pairs([("bob", 2), ("cy", 3)])
   expect codes.plan_to(target, spare: each(none, some(1), some(2), some(3)))
     == [:drop("ann", 1), :add("bob", 2)]
+}
+
+test "with no ring, a spare that a move takes doesn't hold that move back" {
+  target = Codes.of_pairs([("ann", 4), ("bob", 5), ("cy", 6)])
+  expect three().plan_to(target, spare: each(1..=7))
+    == [:move("ann", 1, 4), :move("bob", 2, 5), :move("cy", 3, 6)]
 }
 
 test "without an unused spare, rings are refused, each with its present pairs" {
@@ -137,6 +175,11 @@ test "a batch's spare can belong to a pair that the batch removes" {
   expect codes.plan_batch([:reassign_left("ann", 2)], spare: 3) fails Refused {
     collisions: [Collision { wanted: ("ann", 2), blocker: ("bob", 2) }],
   }
+}
+
+test "a batch's spare can be a key that the batch brings in" {
+  expect three().plan_batch([:reassign_left("cy", 4)] + trade(), spare: 4)
+    == [:move("ann", 1, 4), :move("bob", 2, 1), :move("ann", 4, 2), :move("cy", 3, 4)]
 }
 
 test "a batch's spare can't be a key that the batch takes out and hands back or on" {

@@ -94,7 +94,9 @@ fn exact_plan(first: [Pair], final: [Pair], spare: Int?) -> Steps {
   others = direct_steps(first, final).filter(step => step is not :move(_, _, _))
   chains = chain_moves(first, final)
   rings = rings_of(first, final).flat_map(ring => ring_moves(ring, spare else panic("no spare")))
-  (others + chains + rings).sorted_by(step => rank(step))
+  is_wanted = spare is some(key) and left_of(final, key) is not none
+  moves = if is_wanted { rings + chains } else { chains + rings }
+  (others + moves).sorted_by(step => rank(step))
 }
 
 fn expect_plan(
@@ -104,7 +106,7 @@ fn expect_plan(
   make_plan: fn() -> Steps fails NeedsSpare<Int, Int>,
 ) {
   rings = rings_of(first, final)
-  has_spare = spare is some(key) and left_of(final, key) is none
+  has_spare = spare is some(key) and (left_of(first, key) is none or left_of(final, key) is none)
   plan = make_plan() catch refused {
     expect not rings.is_empty() and not has_spare and refused.rings == rings
     return
@@ -197,7 +199,8 @@ fn expect_plan_batch(start: [Pair], changes: [Change<Int, Int>], spare: Int?) {
   })
 }
 
-// The spares are in neither state, in a pair that a change can reach, and in one that none can.
+// The spares are in neither state, in a pair that a change can reach or make, and in one that none
+// can.
 test "every plan for a batch of three changes follows the rules" {
   spare = each(none, some(9), some(2), some(7))
   start = List<Pair>.filled_by(each(2, 3), n => (n, n)) + [(7, 7)]
