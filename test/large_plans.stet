@@ -41,6 +41,13 @@ fn main() {
   check_plan("one ring", rotated, -1, count + 1)
   check_plan("a ring for every two keys", numbers(n => n ^ 1), -1, count + count / 2)
 
+  // The lower half trades in twos. The upper half is a chain, which frees `half` and takes `count`.
+  half = count / 2
+  mixed = numbers(n => if n < half { n ^ 1 } else { n + 1 })
+  check_plan("rings and a chain, with a spare in neither state", mixed, -1, count + half / 2)
+  check_plan("rings and a chain that frees the spare", mixed, half, count + half / 2)
+  check_plan("rings and a chain that takes the spare", mixed, count, count + half / 2)
+
   timed("100,000 trades, each a batch", numbers(n => if n < 200_000 { n ^ 1 } else { n }), map => {
     for n in 0..200_000 by 2 {
       plan = map.plan_batch([:reassign_left(n, n + 1), :reassign_left(n + 1, n)], spare: -1)

@@ -81,6 +81,14 @@ fn Maps.compare_plans(edit self, size: Int) {
     @compare("a plan of {size} {kind}", codes => count_steps(edit codes, batch, -1) == steps)
   }
 
+  // The spare is a key that one more move gives up, and then the one that it takes.
+  beside = ring + [:reassign_left(name(999), -1)]
+  for spare in [999, -1] {
+    @compare("a ring of {size} with the spare {spare}", codes => {
+      count_steps(edit codes, beside, spare) == size + 2
+    })
+  }
+
   @compare("a refused ring of {size}", codes => count_steps(edit codes, ring, 999) is none)
   colliding = ring + [:reassign_left("nobody", 999)]
   @compare("a colliding plan of {size}", codes => count_steps(edit codes, colliding, -1) is none)

@@ -171,6 +171,13 @@ test "plans between shuffled maps follow the rules" (seed: u64, size: u8, spare:
   count = Int(size % 24)
   (first, final) = (shuffled(edit rng, count), shuffled(edit rng, count))
   expect_plan_to(first, final, spare.map(key => Int(key)))
+  for key in one_sided_keys(first, final) { expect_plan_to(first, final, key) }
+}
+
+// The right keys that just one of the states has. A random spare is seldom one of them.
+fn one_sided_keys(first: [Pair], final: [Pair]) -> List<Int> {
+  keys = (first + final).map(pair => pair.1)
+  keys.filter(key => left_of(first, key) is none or left_of(final, key) is none)
 }
 
 fn shuffled(edit rng: random.Rng, count: Int) -> List<Pair> {
@@ -225,4 +232,5 @@ test "plans for batches that shuffle a map follow the rules" (seed: u64, size: u
     + final.map(pair => Change<Int, Int>.reassign_left(pair.0, pair.1))
   rng.shuffle(edit changes)
   expect_plan_batch(first + [(30, 30)], changes, spare.map(key => Int(key)))
+  for key in one_sided_keys(first, final) { expect_plan_batch(first + [(30, 30)], changes, key) }
 }
