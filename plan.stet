@@ -32,16 +32,24 @@ pub fn TwoWayMap.plan_to(self, target: TwoWayMap<L, R>, spare: R? = none) -> Lis
 
   var waiting = @movers(target)
   proof start_moving(self, target, waiting, steps)
+  spec start = steps
+  spec movers = waiting
   first_move = steps.size
   @plan_chains(target, edit waiting, edit steps)
   if not waiting.is_empty() {
     if spare is some(key) and not target.has_right(key) {
       // If this map has the spare, a drop or a chain has freed it by now.
-      @plan_rings(target, key, edit waiting, edit steps)
+      proof start_rings_last(self, target, key, waiting, steps)
+      @plan_rings(target, key, proof_only(self), edit waiting, edit steps)
     } else if spare is some(key) and not @has_right(key) {
       // A chain may end up holding the spare, so the rings go first. They share no other key.
+      spec stuck = waiting
+      spec chained = steps
       chains = steps.split_off(first_move)
-      @plan_rings(target, key, edit waiting, edit steps)
+      prove steps == start and chained == start + chains
+      proof start_rings_first(self, target, key, movers, stuck, steps)
+      @plan_rings(target, key, proof_only(stuck), edit waiting, edit steps)
+      proof resume_chains(self, target, key, stuck, waiting, start, steps, chains)
       steps.append(chains)
     } else {
       prove waiting.has_pair(waiting.pair_at(0).0, waiting.pair_at(0).1)
@@ -201,18 +209,20 @@ fn TwoWayMap.plan_chains(
   edit steps: List<Step<L, R>>,
 ) {
   spec is_ready =
-    @is_moving(target, none, old waiting, old steps) and @has_rings_in(target, old waiting)
+    @is_moving(target, none, self, old waiting, old steps) and @has_rings_in(target, old waiting)
 
   claim if is_ready {
-    @is_moving(target, none, waiting, steps)
+    @is_moving(target, none, self, waiting, steps)
       and @has_rings_in(target, waiting)
       and waiting.is_stuck(target)
   }
 
+  claim target.adds_last_moves(old steps, steps, waiting)
+
   for (_, right) in target.iter() {
-    invariant target.is_rest(_rest)
+    invariant target.is_rest(_rest) and target.adds_last_moves(old steps, steps, waiting)
     invariant if is_ready {
-      @is_moving(target, none, waiting, steps)
+      @is_moving(target, none, self, waiting, steps)
         and @has_rings_in(target, waiting)
         and every l: L, r: R {
           if target.has_pair(l, r) and target.is_among_first(_rest.at, l) and waiting.has_left(l) {
@@ -223,7 +233,7 @@ fn TwoWayMap.plan_chains(
 
     spec earlier = waiting
     if not waiting.has_right(right) {
-      @pass_on(right, target, proof_only(none), edit waiting, edit steps)
+      @pass_on(right, target, proof_only(none), proof_only(self), edit waiting, edit steps)
     }
 
     proof if is_ready { has_keys_of(earlier, waiting) }
@@ -235,24 +245,28 @@ fn TwoWayMap.plan_rings(
   self,
   target: TwoWayMap<L, R>,
   spare: R,
+  scope: ProofOnly<TwoWayMap<L, R>>,
   edit waiting: TwoWayMap<L, R>,
   edit steps: List<Step<L, R>>,
 ) {
   spec is_ready = @can_use(target, spare)
-    and @is_moving(target, spare, old waiting, old steps)
+    and @leaves_free(target, scope, old waiting, spare)
+    and @is_moving(target, spare, scope, old waiting, old steps)
     and (old waiting).is_stuck(target)
     and (old waiting).is_within(self)
 
   claim if is_ready {
-    @is_moving(target, spare, waiting, steps) and every l: L, r: R { not waiting.has_pair(l, r) }
+    @is_moving(target, spare, scope, waiting, steps)
+      and every l: L, r: R { not waiting.has_pair(l, r) }
   }
 
   for (left, right) in @iter() {
     invariant @is_rest(_rest)
     invariant if is_ready {
-      @is_moving(target, spare, waiting, steps)
+      @is_moving(target, spare, scope, waiting, steps)
         and waiting.is_stuck(target)
         and @is_ahead(waiting, _rest.at)
+        and not waiting.has_right(spare)
     }
 
     if waiting.has_left(left) {
@@ -262,13 +276,12 @@ fn TwoWayMap.plan_rings(
       _ = waiting.insert_or_displace(left, spare)
       spec parked = waiting
       proof if is_ready {
-        park(self, target, spare, stuck, parked, done, (left, right))
+        park(self, target, spare, scope, stuck, parked, done, (left, right))
       }
 
-      @pass_on(right, target, proof_only(spare), edit waiting, edit steps)
+      @pass_on(right, target, proof_only(spare), scope, edit waiting, edit steps)
       proof if is_ready {
-        has_keys_of(parked, waiting)
-        stuck_keys_are_wanted(waiting, target)
+        unpark(self, target, spare, stuck, parked, waiting, (left, right))
       }
     }
   }
@@ -280,23 +293,35 @@ fn TwoWayMap.pass_on(
   first: R,
   target: TwoWayMap<L, R>,
   spare: ProofOnly<R?>,
+  scope: ProofOnly<TwoWayMap<L, R>>,
   edit waiting: TwoWayMap<L, R>,
   edit steps: List<Step<L, R>>,
 ) {
   spec before = old waiting
-  spec is_ready = @is_moving(target, spare, before, old steps) and not before.has_right(first)
+  spec is_ready =
+    @is_moving(target, spare, scope, before, old steps) and not before.has_right(first)
 
   claim if is_ready {
-    @is_moving(target, spare, waiting, steps)
+    @is_moving(target, spare, scope, waiting, steps)
       and @has_passed_on(target, before, first, waiting, none)
+  }
+
+  claim target.adds_last_moves(old steps, steps, waiting)
+  claim every l: L {
+    if waiting.has_left(l) { before.has_left(l) }
   }
 
   // Each pass takes one pair out. An importer sees that a `for` ends without repeating any proof.
   var free = first
   for passes in 0..waiting.size() {
     invariant waiting.size() + passes == before.size()
+    invariant target.adds_last_moves(old steps, steps, waiting)
+    invariant every l: L {
+      if waiting.has_left(l) { before.has_left(l) }
+    }
+
     invariant if is_ready {
-      @is_moving(target, spare, waiting, steps)
+      @is_moving(target, spare, scope, waiting, steps)
         and @has_passed_on(target, before, first, waiting, free)
         and not waiting.has_right(free)
     }
@@ -305,7 +330,7 @@ fn TwoWayMap.pass_on(
     left = target.left_of(free) else break
     freed = waiting.remove_at(waiting.lefts.position(left) else break).1
     proof if is_ready {
-      hand_over(self, target, spare, earlier, waiting, steps, (left, freed), free)
+      hand_over(self, target, spare, scope, earlier, waiting, steps, (left, freed), free)
     }
 
     steps.push(:move(left, freed, free))

@@ -119,6 +119,18 @@ pub fn a_plan_reaches_its_target(
   map.carry_out(map.plan_to(target, spare))
 }
 
+// This doesn't use the definition that `plan_to` is claimed by, so it would catch a slip in that.
+pub fn a_key_that_either_state_lacks_will_do(
+  map: TwoWayMap<Text, Int>,
+  target: TwoWayMap<Text, Int>,
+  spare: Int,
+) -> List<Step<Text, Int>> {
+  require map.left_of(spare) is none or target.left_of(spare) is none
+  claim succeeds
+
+  map.plan_to(target, spare)
+}
+
 // Unless it lacks a spare, planning a batch and carrying it out ends just as applying it does.
 pub fn a_planned_batch_agrees_with_apply(
   edit map: TwoWayMap<Text, Int>,

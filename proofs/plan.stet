@@ -64,20 +64,27 @@ spec fn TwoWayMap.is_renaming(
   }
 }
 
+// Only the pairs in `scope` are moving yet. That's the whole map, or the rings if they go first.
 spec fn TwoWayMap.is_moving(
   self,
   target: TwoWayMap<L, R>,
   spare: R?,
+  scope: TwoWayMap<L, R>,
   waiting: TwoWayMap<L, R>,
   steps: [Step<L, R>],
 ) -> Bool {
   @is_begun(target, spare, steps, 2)
+    and @waits_within(target, scope)
     and (every l: L, r: R {
-      if waiting.has_pair(l, r) { @moves(target, l) }
+      if waiting.has_pair(l, r) { @moves(target, l) and scope.has_left(l) }
     })
     and every l: L, r: R {
       @has_after(steps, (l, r))
-        == if waiting.has_left(l) { waiting.has_pair(l, r) } else { @is_kept(target, l, r) }
+        == if waiting.has_left(l) {
+          waiting.has_pair(l, r)
+        } else {
+          @is_at_rest(target, scope, l, r)
+        }
     }
 }
 
@@ -97,6 +104,59 @@ spec fn TwoWayMap.is_adding(
 // Whether a pair of the target gets there without being added.
 spec fn TwoWayMap.is_kept(self, target: TwoWayMap<L, R>, left: L, right: R) -> Bool {
   target.has_pair(left, right) and (@has_left(left) or @is_renamed(target, right))
+}
+
+// Whether a left key that isn't waiting has this partner while the pairs in `scope` move.
+spec fn TwoWayMap.is_at_rest(
+  self,
+  target: TwoWayMap<L, R>,
+  scope: TwoWayMap<L, R>,
+  left: L,
+  right: R,
+) -> Bool {
+  if @moves(target, left) and not scope.has_left(left) {
+    @has_pair(left, right)
+  } else {
+    @is_kept(target, left, right)
+  }
+}
+
+// Whether no pair in `scope` wants the right key of one outside it.
+spec fn TwoWayMap.waits_within(self, target: TwoWayMap<L, R>, scope: TwoWayMap<L, R>) -> Bool {
+  every l: L, r: R {
+    if target.has_pair(l, r) and scope.has_left(l) and @left_of(r) is some(holder) {
+      scope.has_left(holder)
+    }
+  }
+}
+
+// Whether no pair has the spare, or will have it while the pairs in `scope` move.
+spec fn TwoWayMap.leaves_free(
+  self,
+  target: TwoWayMap<L, R>,
+  scope: TwoWayMap<L, R>,
+  waiting: TwoWayMap<L, R>,
+  spare: R,
+) -> Bool {
+  not waiting.has_right(spare) and every l: L { not @is_at_rest(target, scope, l, spare) }
+}
+
+// Whether each step takes a left key to its partner in this map, so that it's no longer waiting.
+spec fn TwoWayMap.are_last_moves(self, steps: [Step<L, R>], waiting: TwoWayMap<L, R>) -> Bool {
+  every step in steps {
+    step is :move(left, _, right) and @has_pair(left, right) and not waiting.has_left(left)
+  }
+}
+
+spec fn TwoWayMap.adds_last_moves(
+  self,
+  before: [Step<L, R>],
+  steps: [Step<L, R>],
+  waiting: TwoWayMap<L, R>,
+) -> Bool {
+  before.size <= steps.size
+    and steps[..before.size] == before
+    and @are_last_moves(steps[before.size..], waiting)
 }
 
 spec fn TwoWayMap.all_move(self, target: TwoWayMap<L, R>) -> Bool {
@@ -151,7 +211,7 @@ proof fn start_moving<L: Key + Copy + Owned, R: Key + Copy + Owned>(
     movers.has_pair(l, r) == (first.has_pair(l, r) and first.moves(target, l))
   }
 
-  claim first.is_moving(target, none, movers, steps) and first.has_rings_in(target, movers)
+  claim first.is_moving(target, none, first, movers, steps) and first.has_rings_in(target, movers)
 
   prove every l: L { movers.has_left(l) == first.moves(target, l) } by {
     prove if movers.right_of(l) is some(r) { movers.has_pair(l, r) }
@@ -165,7 +225,7 @@ proof fn finish_moving<L: Key + Copy + Owned, R: Key + Copy + Owned>(
   waiting: TwoWayMap<L, R>,
   steps: [Step<L, R>],
 ) {
-  require first.is_moving(target, spare, waiting, steps)
+  require first.is_moving(target, spare, first, waiting, steps)
   require every l: L, r: R { not waiting.has_pair(l, r) }
   claim first.is_adding(target, spare, steps, 0)
 
@@ -179,6 +239,7 @@ proof fn hand_over<L: Key + Copy + Owned, R: Key + Copy + Owned>(
   first: TwoWayMap<L, R>,
   target: TwoWayMap<L, R>,
   spare: R?,
+  scope: TwoWayMap<L, R>,
   earlier: TwoWayMap<L, R>,
   waiting: TwoWayMap<L, R>,
   steps: [Step<L, R>],
@@ -188,13 +249,13 @@ proof fn hand_over<L: Key + Copy + Owned, R: Key + Copy + Owned>(
   spec left = pair.0
   spec freed = pair.1
 
-  require first.is_moving(target, spare, earlier, steps) and not earlier.has_right(free)
+  require first.is_moving(target, spare, scope, earlier, steps) and not earlier.has_right(free)
   require earlier.has_pair(left, freed) and target.has_pair(left, free)
   require every l: L, r: R {
     waiting.has_pair(l, r) == (earlier.has_pair(l, r) and (l, r) != pair)
   }
 
-  claim first.is_moving(target, spare, waiting, steps + [:move(left, freed, free)])
+  claim first.is_moving(target, spare, scope, waiting, steps + [:move(left, freed, free)])
   claim if first.has_rings_in(target, earlier) { first.has_rings_in(target, waiting) }
   claim every l: L { waiting.has_left(l) == (earlier.has_left(l) and l != left) }
   claim every r: R {
@@ -221,11 +282,138 @@ proof fn hand_over<L: Key + Copy + Owned, R: Key + Copy + Owned>(
   }
 }
 
+// Once the chains have moved, a key that the target lacks is free.
+proof fn start_rings_last<L: Key + Copy + Owned, R: Key + Copy + Owned>(
+  first: TwoWayMap<L, R>,
+  target: TwoWayMap<L, R>,
+  spare: R,
+  stuck: TwoWayMap<L, R>,
+  steps: [Step<L, R>],
+) {
+  require first.is_moving(target, none, first, stuck, steps) and stuck.is_stuck(target)
+  require not target.has_right(spare)
+  claim first.is_moving(target, spare, first, stuck, steps)
+  claim first.leaves_free(target, first, stuck, spare)
+
+  stuck_keys_are_wanted(stuck, target)
+  prove if stuck.left_of(spare) is some(l) { stuck.has_pair(l, spare) }
+}
+
+// Before the chains have moved, a key that the first map lacks is free, and the rings can move
+// alone.
+proof fn start_rings_first<L: Key + Copy + Owned, R: Key + Copy + Owned>(
+  first: TwoWayMap<L, R>,
+  target: TwoWayMap<L, R>,
+  spare: R,
+  movers: TwoWayMap<L, R>,
+  stuck: TwoWayMap<L, R>,
+  steps: [Step<L, R>],
+) {
+  require first.is_moving(target, none, first, movers, steps)
+  require every l: L, r: R {
+    movers.has_pair(l, r) == (first.has_pair(l, r) and first.moves(target, l))
+  }
+
+  require stuck.is_within(movers) and stuck.is_stuck(target) and not first.has_right(spare)
+  claim first.is_moving(target, spare, stuck, stuck, steps)
+  claim first.leaves_free(target, stuck, stuck, spare)
+  claim every l: L, r: R {
+    if not stuck.has_left(l) {
+      first.has_after(steps, (l, r)) == first.is_at_rest(target, stuck, l, r)
+    }
+  }
+
+  has_keys_of(first, stuck)
+  prove every l: L { movers.has_left(l) == first.moves(target, l) } by {
+    prove if movers.right_of(l) is some(r) { movers.has_pair(l, r) }
+  }
+
+  prove every l: L, r: R {
+    if stuck.has_left(l) {
+      stuck.has_pair(l, r) == movers.has_pair(l, r) and movers.has_left(l)
+    }
+  } by {
+    prove stuck.right_of(l) is some(own) and stuck.has_pair(l, own) and movers.has_pair(l, own)
+  }
+
+  prove every r: R {
+    if stuck.has_right(r) { stuck.left_of(r) == first.left_of(r) }
+  } by {
+    prove stuck.left_of(r) is some(l) and stuck.has_pair(l, r) and first.has_pair(l, r)
+  }
+}
+
+// The chains, which were planned to follow `start`, finish the moves if they follow the rings.
+proof fn resume_chains<L: Key + Copy + Owned, R: Key + Copy + Owned>(
+  first: TwoWayMap<L, R>,
+  target: TwoWayMap<L, R>,
+  spare: R,
+  stuck: TwoWayMap<L, R>,
+  waiting: TwoWayMap<L, R>,
+  start: [Step<L, R>],
+  done: [Step<L, R>],
+  chains: [Step<L, R>],
+) {
+  require first.is_moving(target, spare, stuck, stuck, start)
+  require first.is_moving(target, spare, stuck, waiting, done)
+  require first.is_moving(target, none, first, stuck, start + chains)
+  require target.are_last_moves(chains, stuck) and every l: L, r: R { not waiting.has_pair(l, r) }
+  claim first.is_moving(target, spare, first, waiting, done + chains)
+
+  prove every l: L { not waiting.has_left(l) } by {
+    prove if waiting.right_of(l) is some(r) { waiting.has_pair(l, r) }
+  }
+
+  prove every l: L {
+    if stuck.has_left(l) { first.moves(target, l) }
+  } by {
+    prove stuck.right_of(l) is some(r) and stuck.has_pair(l, r)
+  }
+
+  replay(first, target, spare, stuck, start, done, chains)
+}
+
+// Whether the rings have moved makes no difference to the other moves.
+proof fn replay<L: Key + Copy + Owned, R: Key + Copy + Owned>(
+  first: TwoWayMap<L, R>,
+  target: TwoWayMap<L, R>,
+  spare: R,
+  stuck: TwoWayMap<L, R>,
+  start: [Step<L, R>],
+  done: [Step<L, R>],
+  chains: [Step<L, R>],
+) {
+  require first.is_begun(target, spare, done, 2) and first.accepts(start + chains)
+  require target.are_last_moves(chains, stuck)
+  require every step in chains { first.calls_for(target, spare, step) }
+  require every l: L, r: R {
+    first.has_after(done, (l, r))
+      == if stuck.has_left(l) { target.has_pair(l, r) } else { first.has_after(start, (l, r)) }
+  }
+
+  claim first.is_begun(target, spare, done + chains, 2)
+  claim every l: L, r: R {
+    first.has_after(done + chains, (l, r))
+      == if stuck.has_left(l) {
+        target.has_pair(l, r)
+      } else {
+        first.has_after(start + chains, (l, r))
+      }
+  }
+
+  if chains.last() is some(last) {
+    earlier = chains[..chains.size - 1]
+    prove start + chains == start + earlier + [last] and done + chains == done + earlier + [last]
+    replay(first, target, spare, stuck, start, done, earlier)
+  }
+}
+
 // Moving a stuck pair to the spare is legal, and frees its right key.
 proof fn park<L: Key + Copy + Owned, R: Key + Copy + Owned>(
   first: TwoWayMap<L, R>,
   target: TwoWayMap<L, R>,
   spare: R,
+  scope: TwoWayMap<L, R>,
   stuck: TwoWayMap<L, R>,
   parked: TwoWayMap<L, R>,
   steps: [Step<L, R>],
@@ -234,14 +422,15 @@ proof fn park<L: Key + Copy + Owned, R: Key + Copy + Owned>(
   spec left = pair.0
   spec right = pair.1
 
-  require first.can_use(target, spare) and first.is_moving(target, spare, stuck, steps)
+  require first.can_use(target, spare) and first.is_moving(target, spare, scope, stuck, steps)
+  require first.leaves_free(target, scope, stuck, spare)
   require stuck.is_within(first) and stuck.has_left(left) and first.has_pair(left, right)
   require parked.has_pair(left, spare)
   require every l: L, r: R {
     if l != left and r != spare { parked.has_pair(l, r) == stuck.has_pair(l, r) }
   }
 
-  claim first.is_moving(target, spare, parked, steps + [:move(left, right, spare)])
+  claim first.is_moving(target, spare, scope, parked, steps + [:move(left, right, spare)])
   claim every l: L { parked.has_left(l) == stuck.has_left(l) }
   claim every r: R {
     parked.has_right(r) == (r == spare or (r != right and stuck.has_right(r)))
@@ -269,6 +458,47 @@ proof fn park<L: Key + Copy + Owned, R: Key + Copy + Owned>(
   }
 }
 
+// The chain that parking starts goes right around the ring, since no stuck pair wants the spare.
+proof fn unpark<L: Key + Copy + Owned, R: Key + Copy + Owned>(
+  first: TwoWayMap<L, R>,
+  target: TwoWayMap<L, R>,
+  spare: R,
+  stuck: TwoWayMap<L, R>,
+  parked: TwoWayMap<L, R>,
+  waiting: TwoWayMap<L, R>,
+  pair: (L, R),
+) {
+  spec left = pair.0
+  spec right = pair.1
+
+  require stuck.is_stuck(target) and not stuck.has_right(spare) and parked.has_pair(left, spare)
+  require every l: L { parked.has_left(l) == stuck.has_left(l) }
+  require every r: R {
+    parked.has_right(r) == (r == spare or (r != right and stuck.has_right(r)))
+  }
+
+  require every l: L, r: R {
+    if l != left and r != spare { parked.has_pair(l, r) == stuck.has_pair(l, r) }
+  }
+
+  require first.has_passed_on(target, parked, right, waiting, none)
+  require every l: L, r: R {
+    if waiting.has_pair(l, r) { target.has_left(l) }
+  }
+
+  claim waiting.is_stuck(target) and waiting.is_within(stuck)
+  claim not waiting.has_left(left) and not waiting.has_right(spare)
+
+  has_keys_of(parked, waiting)
+  stuck_keys_are_wanted(waiting, target)
+  prove if target.left_of(spare) is some(l) {
+    target.has_pair(l, spare) and not waiting.has_left(l)
+  }
+
+  prove if waiting.left_of(spare) is some(l) { waiting.has_pair(l, spare) }
+  prove if waiting.right_of(left) is some(r) { waiting.has_pair(left, r) }
+}
+
 // Pairs that are stuck wait for as many right keys as they have, so they have no others.
 proof fn stuck_keys_are_wanted<L: Key + Copy + Owned, R: Key + Copy + Owned>(
   waiting: TwoWayMap<L, R>,
@@ -280,7 +510,7 @@ proof fn stuck_keys_are_wanted<L: Key + Copy + Owned, R: Key + Copy + Owned>(
   }
 
   claim every l: L, r: R {
-    if waiting.has_pair(l, r) { target.has_right(r) }
+    if waiting.has_pair(l, r) { target.left_of(r) is some(next) and waiting.has_left(next) }
   }
 
   spec wanted = waiting.rights.keys().map(r => some(r))
@@ -407,7 +637,9 @@ proof fn widen_rings<L: Key + Copy + Owned, R: Key + Copy + Owned>(
 ) {
   require first.differs_by(target, going, coming)
   claim first.can_use(target, spare)
-    == (spare is some(key) and not first.has_right(key) and going.can_use(coming, spare))
+    == (spare is some(key)
+      and (going.has_right(key) or not first.has_right(key))
+      and going.can_use(coming, spare))
   claim every ring: List<(L, R)> { first.is_ring(target, ring) == going.is_ring(coming, ring) }
 
   widen_keys(first, target, going, coming)
@@ -420,12 +652,15 @@ proof fn widen_plan<L: Key + Copy + Owned, R: Key + Copy + Owned>(
   going: TwoWayMap<L, R>,
   coming: TwoWayMap<L, R>,
   spare: R?,
-  unused: R?,
+  offered: R?,
   steps: [Step<L, R>],
 ) {
   require first.differs_by(target, going, coming)
-  require if unused is some(key) { spare == key and not first.has_right(key) }
-  require going.accepts(steps) and going.follows_rules(coming, unused, steps)
+  require if offered is some(key) {
+    spare == key and (going.has_right(key) or not first.has_right(key))
+  }
+
+  require going.accepts(steps) and going.follows_rules(coming, offered, steps)
   claim first.accepts(steps) and first.follows_rules(target, spare, steps)
   claim every l: L, r: R {
     first.has_after(steps, (l, r))
@@ -434,8 +669,8 @@ proof fn widen_plan<L: Key + Copy + Owned, R: Key + Copy + Owned>(
 
   if steps.last() is some(last) {
     done = steps[..steps.size - 1]
-    widen_plan(first, target, going, coming, spare, unused, done)
-    widen_step(first, target, going, coming, spare, unused, last)
+    widen_plan(first, target, going, coming, spare, offered, done)
+    widen_step(first, target, going, coming, spare, offered, last)
   }
 }
 
@@ -445,11 +680,14 @@ proof fn widen_step<L: Key + Copy + Owned, R: Key + Copy + Owned>(
   going: TwoWayMap<L, R>,
   coming: TwoWayMap<L, R>,
   spare: R?,
-  unused: R?,
+  offered: R?,
   step: Step<L, R>,
 ) {
-  require first.differs_by(target, going, coming) and going.calls_for(coming, unused, step)
-  require if unused is some(key) { spare == key and not first.has_right(key) }
+  require first.differs_by(target, going, coming) and going.calls_for(coming, offered, step)
+  require if offered is some(key) {
+    spare == key and (going.has_right(key) or not first.has_right(key))
+  }
+
   claim first.calls_for(target, spare, step) by { widen_keys(first, target, going, coming) }
 
   claim every l: L, r: R {
