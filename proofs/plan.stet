@@ -439,7 +439,6 @@ proof fn park<L: Key + Copy + Owned, R: Key + Copy + Owned>(
   claim stuck.has_right(right) and right != spare
 
   prove stuck.right_of(left) is some(r) and stuck.has_pair(left, r)
-  prove every l: L { not first.has_after(steps, (l, spare)) }
 
   prove every l: L { parked.has_left(l) == stuck.has_left(l) } by {
     prove if parked.right_of(l) is some(r) { parked.has_pair(l, r) }
@@ -491,9 +490,6 @@ proof fn unpark<L: Key + Copy + Owned, R: Key + Copy + Owned>(
 
   has_keys_of(parked, waiting)
   stuck_keys_are_wanted(waiting, target)
-  prove if target.left_of(spare) is some(l) {
-    target.has_pair(l, spare) and not waiting.has_left(l)
-  }
 
   prove if waiting.left_of(spare) is some(l) { waiting.has_pair(l, spare) }
   prove if waiting.right_of(left) is some(r) { waiting.has_pair(left, r) }
