@@ -42,8 +42,6 @@ None.
   the first's.
 - Rings are taken in the map's order, or for a batch in the order that it takes pairs out. Each
   ring's earliest pair is listed first, or goes to the spare.
-- Rings are broken after the other moves, or before them if the spare is a right key of the final
-  state, since one of those moves may take it.
 - A move or a rename to the same key is illegal. The refusal has that very pair in its way.
 - Equal maps in different orders may give different plans. Those can differ in the order within a
   kind of step, and in which of a ring's keys goes to the spare.

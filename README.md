@@ -87,7 +87,7 @@ A `Step` is one such change. It can be printed if its keys can.
 | `:add(left, right)` | Puts the pair in. |
 
 A step is legal if the map has the pair that it takes out, and no pair holds a key that it brings in.
-So it's illegal to add a pair that's already there, or to move a key to the partner that it has.
+So it's illegal to add a pair that's already there, or to move or rename to the same key.
 
 `carry_out(steps)` takes each step in its turn, and orders the pairs as a removal and then an
 insertion would. If one is illegal, nothing changes, and it fails with `IllegalStep`. That has the
@@ -106,13 +106,24 @@ same refusal, before anything else is judged.
 - The other pairs that go are dropped, and the others that come are added.
 
 Drops come first, then renames, moves and adds. The same pairs in the same order always give the same
-plan.
+plan, but equal maps in different orders may not.
 
 Moves that wait on each other in a circle, as in a trade, are a *ring*. For those, offer one spare
 right key, as in `plan_to(target, spare: -1)`. One of each ring's left keys moves to the spare, and
-later to its new partner, so each ring costs one extra move. If there's a ring, and the spare is
-missing or is a right key in either state, planning fails with `NeedsSpare`, whose `rings` lists each
-ring's present pairs. With no ring, the spare is ignored.
+later to its new partner, so each ring costs one extra move.
+
+The spare can be any right key that isn't in both states. So if your keys are a fixed set, such as
+seats, offer one that's being given up or one that stands empty now.
+
+| The spare is a right key of | If there's a ring |
+|-|-|
+| neither state | The rings use it after the other moves. |
+| the first state alone | The same, since a drop or one of those moves frees it. |
+| the final state alone | The rings use it before the other moves, and then a move or an add takes it. |
+| both states, even with different partners | Planning fails with `NeedsSpare`, as it does with no spare. |
+
+The refusal's `rings` lists each ring's present pairs. With no ring, the spare is ignored. The drops,
+renames and adds are the same whichever spare is offered.
 
 ```stet
 plan = codes.plan_to(target, spare: -1)
@@ -156,8 +167,8 @@ codes.carry_out(plan)
   to the spare, and the kinds are in order.
 - A plan never touches a pair that's in both states. Wherever it's stopped, a left key that's in both
   has a partner.
-- Planning fails with `NeedsSpare` exactly when there's a ring and no unused spare. The refusal lists
-  every ring once, and nothing else.
+- Planning fails with `NeedsSpare` exactly when there's a ring, and the spare is missing or is a
+  right key in both states. The refusal lists every ring once, and nothing else.
 - Planning a batch fails with `Refused` exactly when `apply` does, and with the same collisions.
 - Apart from printing, no call panics or loops forever, though one can run out of memory.
 - With Int keys, lookups, removals, `==`, `iter()` and inverting a map that isn't used again
@@ -174,6 +185,8 @@ rely on std's claims about Set, and say nothing about how long a call takes.
 - Which of the colliding pairs a refused batch or `of_pairs` gives as the `blocker`.
 - That each ring costs exactly one extra move, and that no other move goes to the spare.
 - The order of the rings in a refusal, and which pair of each comes first or goes to the spare.
+- The order within each kind of step, and so that a plan with no ring is the same for every spare,
+  and that an input gives the same plan as it did in earlier versions.
 - Speed. test/scaling.stet checks that lookups, insertions, removals, and batches, planned batches
   and steps of up to 130 changes are about as quick on a large map as on a small one. test/large.stet
   runs the map on a million pairs, and prints its times. test/large_plans.stet plans and carries out
@@ -186,5 +199,5 @@ rely on std's claims about Set, and say nothing about how long a call takes.
 tests/model.tests compares the map with a plain list of pairs, tests/sizes.tests tries every size up
 to 130 and a few in the thousands, and tests/keys.tests tries borrowed and optional keys.
 tests/step_model.tests and tests/plan_model.tests judge steps and plans on plain lists, including
-every plan between maps with four keys on a side. None of the rules above rests on a check at run
-time.
+the exact steps of every plan between maps with four keys on a side. None of the rules above rests
+on a check at run time.
