@@ -154,8 +154,8 @@ codes.carry_out(plan)
 - A composition has exactly the pairs that join, and lists exactly the pairs of each map that don't.
 - Two maps are `==` exactly when they have the same pairs.
 - `pairs()` lists each pair once, `size()` is their number, and `iter()` visits that same list.
-- No result lists a pair twice, and no refusal names a collision twice. A refused batch never gives
-  a pair that the map already has as the `wanted` one.
+- No result lists a pair twice. A refusal gives each `wanted` pair at most one blocker for each of
+  its two keys, and a pair that the map already has is never the `wanted` one.
 - Insertions and removals keep the order that's described above, and an insertion names the left
   key's pair first. The inverse and a composition keep the order of the maps that they came from.
 - Steps are accepted exactly when each is legal in its turn, and leave the pairs and the order that
@@ -167,26 +167,32 @@ codes.carry_out(plan)
   to the spare, and the kinds are in order.
 - A plan never touches a pair that's in both states. Wherever it's stopped, a left key that's in both
   has a partner.
-- Planning fails with `NeedsSpare` exactly when there's a ring, and the spare is missing or is a
-  right key in both states. The refusal lists every ring once, and nothing else.
 - Planning a batch fails with `Refused` exactly when `apply` does, and with the same collisions.
-- Apart from printing, no call panics or loops forever, though one can run out of memory.
+- Otherwise, planning fails with `NeedsSpare` exactly when there's a ring, and the spare is missing
+  or is a right key in both states. The refusal lists every ring once, and nothing else.
+- With Int keys, no call panics or loops forever, though one can run out of memory.
 - With Int keys, lookups, removals, `==`, `iter()` and inverting a map that isn't used again
-  allocate nothing. Removing a Text key does allocate, as does looking one up by a Str.
+  allocate nothing.
 
 ### Where the proofs stop
-The code is the same for all key types, but the proofs are checked for Text and Int keys. The last
-two points are checked for Int keys alone, and the others are about calls that return. The proofs
-rely on std's claims about Set, and say nothing about how long a call takes.
+The code is the same for all key types, but the proofs are checked for maps with Text or Int on the
+left and Int on the right. They rely on std's claims about Set, and say nothing about printing or
+about how long a call takes. None of them rests on a check at run time.
+
+The last two points don't hold for every key type. If the type has a `where`, passing a key or a
+spare that doesn't meet it panics. Removing a Text key allocates, as does looking one up by a Str.
+The other points are about calls that return.
 
 ### What's only tested
 - Other key types, searching by a Str or a slice, and printing.
 - The order of the pairs after a batch or `of_pairs`, and of the pairs or collisions that they list.
-- Which of the colliding pairs a refused batch or `of_pairs` gives as the `blocker`.
+- Which of the colliding pairs a refused batch or `of_pairs` gives as the `blocker`, and that it
+  doesn't name a collision twice, once each way round.
 - That each ring costs exactly one extra move, and that no other move goes to the spare.
 - The order of the rings in a refusal, and which pair of each comes first or goes to the spare.
-- The order within each kind of step, and so that a plan with no ring is the same for every spare,
-  and that an input gives the same plan as it did in earlier versions.
+- The order within each kind of step.
+- That a plan with no ring is the same for every spare, and that an input which gave a plan in an
+  earlier version still gives that plan.
 - Speed. test/scaling.stet checks that lookups, insertions, removals, and batches, planned batches
   and steps of up to 130 changes are about as quick on a large map as on a small one. test/large.stet
   runs the map on a million pairs, and prints its times. test/large_plans.stet plans and carries out
@@ -199,5 +205,4 @@ rely on std's claims about Set, and say nothing about how long a call takes.
 tests/model.tests compares the map with a plain list of pairs, tests/sizes.tests tries every size up
 to 130 and a few in the thousands, and tests/keys.tests tries borrowed and optional keys.
 tests/step_model.tests and tests/plan_model.tests judge steps and plans on plain lists, including
-the exact steps of every plan between maps with four keys on a side. None of the rules above rests
-on a check at run time.
+the exact steps of every plan between maps with four keys on a side.
