@@ -37,3 +37,46 @@ None of these breaks a stated rule, but each could hurt a user.
 5. **Some key types can't be released under `must not panic`.** `<Int?, Int>` and `<Bool, ()>` fail,
    as README.md says, and wrapping the optional in a record does work. A recursive key type fails
    too, since comparing one could run out of stack.
+
+## 2027-01-06, at 191d186
+**No bug found.** This second review looked where the one above didn't.
+
+### What was tried
+Again, these were separate programs that added the package.
+- The same 100,000 random calls with each of 14 sets of keys, both natively and as JavaScript. The
+  calls included illegal steps, and the keys included Box, Frozen, arrays, i128, nested optionals,
+  lists of empty records, Moments, Ints near 2^53 and "__proto__". A hash of all the answers, in
+  their order, matched that for small Ints every time. Memory stayed at 14 MB over seven million calls.
+- Hidden copies, on 500,000 pairs: changing a map by a key borrowed from it, or inside a record in a
+  list, and inverting one in place or after it had shrunk. None was much slower than on 1,000 pairs.
+- 1.5 million removals and insertions at each of 112 steady sizes, near where a table might grow.
+  Among similar sizes, the slowest took under three times as long as the quickest. Planning 5,000
+  and 50,000 trades took time roughly in proportion, also as JavaScript.
+- A map as a `const`, and passed in and out of `cores.compute`. `==` on maps inside lists, tuples,
+  optionals and Maps. A copied or exhausted iterator, and changing a map and its inverse separately.
+  The compiler refuses a key that has its own `equals`, and a change to a map in a loop over it.
+- `stet prove deps` in an importer, which proves all 147 claims, and an importer's own claims.
+
+### For the owner to decide
+None of these breaks a stated rule. The numbers go on from the five above, which are still open.
+
+6. **With Text on the right, an importer's true claim about a plan stops its release.** A function
+   does `m.carry_out(m.plan_to(target, spare: "spare"))`, and says `claim if succeeds { m == target }`.
+   With `<Int, Text>`, `stet release` fails after a minute, at plan.stet's lines 323 and 352, and
+   advises a change to the package's own proof. `stet prove` fails likewise with `<Text, Text>`.
+   With `<Text, Int>` and the spare -1, it's released. So are the other two without the claim, even
+   under `must not panic`. README.md says that the proofs are checked for Int on the right, but not
+   that this can stop a user's own.
+7. **README.md's loop for a store assumes that a failed write wasn't made.** The map has (ann, 1),
+   (bob, 2), and they trade, with the spare -1. If the first write is saved but times out, the store
+   has (ann, -1), while the map that was "brought level" has (ann, 1). A store that checks the old
+   row then refuses the first step of every retry. Should README.md say to read the store again?
+8. **That loop also assumes that nothing else changes the map meanwhile.** In the same trade with the
+   spare 9, add (cy, 9) to the store and the map after the last write. The closing `carry_out(plan)`
+   is then refused, so the store has the trade and the map doesn't.
+9. **A plan can't be saved or sent as it is,** as a caller would want in order to resume after a crash.
+   The compiler refuses `is Json` and `is Bytes` for a record that holds Steps, and an importer can't
+   give Step those lines. It has to copy them to a variant of its own. A map can't be saved either,
+   though its `pairs()` and a list of changes can be written as JSON.
+10. **A Change, an Obstacle and a Composition can't be printed with Text keys,** though a map, a Step
+    and the refusals can. So `"{changes}"`, to log a refused batch, doesn't compile.
