@@ -101,17 +101,20 @@ pub fn refused_steps_change_nothing(edit map: TwoWayMap<Text, Int>, steps: [Step
   map.carry_out(steps)
 }
 
-pub fn accepted_steps_can_be_undone(edit map: TwoWayMap<Text, Int>, steps: [Step<Text, Int>]) {
+fn accepted_steps_can_be_undone<L: Key + Copy + Owned, R: Key + Copy + Owned>(
+  edit map: TwoWayMap<L, R>,
+  steps: [Step<L, R>],
+) {
   claim succeeds and map == old map
 
   map.carry_out(steps) catch _ { return }
   map.carry_out(reverse_steps(steps))
 }
 
-pub fn a_plan_reaches_its_target(
-  edit map: TwoWayMap<Text, Int>,
-  target: TwoWayMap<Text, Int>,
-  spare: Int?,
+fn a_plan_reaches_its_target<L: Key + Copy + Owned, R: Key + Copy + Owned>(
+  edit map: TwoWayMap<L, R>,
+  target: TwoWayMap<L, R>,
+  spare: R?,
 ) {
   claim never fails IllegalStep { .. }
   claim if succeeds { map == target }
@@ -132,10 +135,10 @@ pub fn a_key_that_either_state_lacks_will_do(
 }
 
 // Unless it lacks a spare, planning a batch and carrying it out ends just as applying it does.
-pub fn a_planned_batch_agrees_with_apply(
-  edit map: TwoWayMap<Text, Int>,
-  changes: [Change<Text, Int>],
-  spare: Int?,
+fn a_planned_batch_agrees_with_apply<L: Key + Copy + Owned, R: Key + Copy + Owned>(
+  edit map: TwoWayMap<L, R>,
+  changes: [Change<L, R>],
+  spare: R?,
 ) -> Bool {
   claim not fails IllegalStep { .. } and not fails Refused { .. }
   claim if succeeds { result }
@@ -196,6 +199,25 @@ proof fn stop_is_safe(
   if plan.last() is some(last) {
     stop_is_safe(first, target, spare, plan[..plan.size - 1], min(done, plan.size - 1), name, code)
   }
+}
+
+// A generic function is proved only for the key types that it's given, and an importer's claim
+// repeats those proofs for its own. So this makes every call with Text or Int on either side.
+pub fn with_each_pair_of_key_types(name: Text, code: Int) {
+  make_each_call(name, code) catch _ {}
+  make_each_call(name, name) catch _ {}
+  make_each_call(code, name) catch _ {}
+  make_each_call(code, code) catch _ {}
+}
+
+fn make_each_call<L: Key + Copy + Owned, R: Key + Copy + Owned>(left: L, right: R) {
+  target = TwoWayMap.of_pairs([(left, right)])
+  var map = TwoWayMap<L, R>.new()
+  accepted_steps_can_be_undone(edit map, [:add(left, right)])
+  a_plan_reaches_its_target(edit map, target, right)
+  _ = a_planned_batch_agrees_with_apply(edit map, [:remove_left(left)], right)
+  map.insert_or_refuse(left, right)
+  _ = map.compose(TwoWayMap<R, R>.new()).map.inverse().is_empty()
 }
 
 // No call panics or loops forever, and those that shouldn't copy the map allocate nothing. The keys
