@@ -23,6 +23,8 @@ None.
     is a right key in both states.
 14. An input that has no ring, or whose spare is in neither state, gives the very same plan as it did
     when no other spare was accepted.
+15. With Text or Int on either side, a program can claim that a plan reaches its target, and be
+    released.
 
 ## Other rules
 - A batch never takes a partner from a key that it doesn't mention. It's refused, unless it also

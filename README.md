@@ -175,9 +175,14 @@ codes.carry_out(plan)
   allocate nothing.
 
 ### Where the proofs stop
-The code is the same for all key types, but the proofs are checked for maps with Text or Int on the
-left and Int on the right. They rely on std's claims about Set, and say nothing about printing or
-about how long a call takes. None of them rests on a check at run time.
+The code is the same for all key types, but each call's claims are proved for maps with Text or Int
+on either side. Your own claims can build on those, such as that a plan reaches its target. Your
+release then repeats the proofs for your key types, and with other types they may not go through.
+Most of the laws in proved.stet, which are about several calls, are for Text on the left and Int on
+the right.
+
+The proofs rely on std's claims about Set, and say nothing about printing or about how long a call
+takes. None of them rests on a check at run time.
 
 The last two points don't hold for every key type. If the type has a `where`, passing a key or a
 spare that doesn't meet it panics. Removing a Text key allocates, as does looking one up by a Str.
@@ -201,6 +206,8 @@ The other points are about calls that return.
   `must terminate`, which test/importer.sh tries. Under `must not panic`, a release repeats some of
   the proofs for its own key types. Those can fail for `()` and for a bare optional, so wrap an
   optional key in a record.
+- That a program which claims that a plan reaches its target can be released with Text on the right,
+  which test/importer_claims.sh tries.
 
 tests/model.tests compares the map with a plain list of pairs, tests/sizes.tests tries every size up
 to 130 and a few in the thousands, and tests/keys.tests tries borrowed and optional keys.

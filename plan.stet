@@ -58,7 +58,7 @@ pub fn TwoWayMap.plan_to(self, target: TwoWayMap<L, R>, spare: R? = none) -> Lis
   }
 
   proof finish_moving(self, target, spare, waiting, steps)
-  @plan_adds(target, proof_only(spare), edit steps)
+  @plan_adds(target, proof_only(Spare<R> { key: spare }), edit steps)
   steps
 }
 
@@ -233,7 +233,14 @@ fn TwoWayMap.plan_chains(
 
     spec earlier = waiting
     if not waiting.has_right(right) {
-      @pass_on(right, target, proof_only(none), proof_only(self), edit waiting, edit steps)
+      @pass_on(
+        right,
+        target,
+        proof_only(Spare<R> { key: none }),
+        proof_only(self),
+        edit waiting,
+        edit steps,
+      )
     }
 
     proof if is_ready { has_keys_of(earlier, waiting) }
@@ -279,7 +286,7 @@ fn TwoWayMap.plan_rings(
         park(self, target, spare, scope, stuck, parked, done, (left, right))
       }
 
-      @pass_on(right, target, proof_only(spare), scope, edit waiting, edit steps)
+      @pass_on(right, target, proof_only(Spare<R> { key: spare }), scope, edit waiting, edit steps)
       proof if is_ready {
         unpark(self, target, spare, stuck, parked, waiting, (left, right))
       }
@@ -292,17 +299,17 @@ fn TwoWayMap.pass_on(
   self,
   first: R,
   target: TwoWayMap<L, R>,
-  spare: ProofOnly<R?>,
+  spare: ProofOnly<Spare<R>>,
   scope: ProofOnly<TwoWayMap<L, R>>,
   edit waiting: TwoWayMap<L, R>,
   edit steps: List<Step<L, R>>,
 ) {
   spec before = old waiting
   spec is_ready =
-    @is_moving(target, spare, scope, before, old steps) and not before.has_right(first)
+    @is_moving(target, spare.key, scope, before, old steps) and not before.has_right(first)
 
   claim if is_ready {
-    @is_moving(target, spare, scope, waiting, steps)
+    @is_moving(target, spare.key, scope, waiting, steps)
       and @has_passed_on(target, before, first, waiting, none)
   }
 
@@ -321,7 +328,7 @@ fn TwoWayMap.pass_on(
     }
 
     invariant if is_ready {
-      @is_moving(target, spare, scope, waiting, steps)
+      @is_moving(target, spare.key, scope, waiting, steps)
         and @has_passed_on(target, before, first, waiting, free)
         and not waiting.has_right(free)
     }
@@ -330,7 +337,7 @@ fn TwoWayMap.pass_on(
     left = target.left_of(free) else break
     freed = waiting.remove_at(waiting.lefts.position(left) else break).1
     proof if is_ready {
-      hand_over(self, target, spare, scope, earlier, waiting, steps, (left, freed), free)
+      hand_over(self, target, spare.key, scope, earlier, waiting, steps, (left, freed), free)
     }
 
     steps.push(:move(left, freed, free))
@@ -341,15 +348,16 @@ fn TwoWayMap.pass_on(
 fn TwoWayMap.plan_adds(
   self,
   target: TwoWayMap<L, R>,
-  spare: ProofOnly<R?>,
+  spare: ProofOnly<Spare<R>>,
   edit steps: List<Step<L, R>>,
 ) {
-  spec is_ready = @is_adding(target, spare, old steps, 0)
+  spec is_ready = @is_adding(target, spare.key, old steps, 0)
 
-  claim if is_ready { @is_adding(target, spare, steps, target.size()) }
+  claim if is_ready { @is_adding(target, spare.key, steps, target.size()) }
 
   for (left, right) in target.iter() {
-    invariant target.is_rest(_rest) and if is_ready { @is_adding(target, spare, steps, _rest.at) }
+    invariant target.is_rest(_rest)
+      and if is_ready { @is_adding(target, spare.key, steps, _rest.at) }
 
     if not @has_left(left) and not @is_renamed(target, right) { steps.push(:add(left, right)) }
   }

@@ -1,6 +1,10 @@
 // Lemmas and definitions that only the proofs about plans use.
 part of twoway
 
+// The spare, for a stage that needs it only in its proof. A bare ProofOnly<Text?> could be longer
+// than any real text, but a record's fields keep their limits.
+type Spare<R: Owned> { key: R? }
+
 // Whether these are the pairs that a loop over this map has left.
 spec fn TwoWayMap.is_rest(self, rest: Pairs<L, R>) -> Bool { identical(rest.map, self) }
 
