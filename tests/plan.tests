@@ -136,6 +136,19 @@ test "a refusal for rings can be printed" {
   ]
 }
 
+test "a refusal for rings asks for no more than a spare has to be" {
+  codes = Codes.of_pairs([("ann", 1), ("bob", 2), ("cy", 3), ("dee", 4)])
+  target = Codes.of_pairs([("ann", 2), ("bob", 1), ("cy", 4), ("dee", 3), ("eve", 9)])
+  expect codes.plan_to(target, spare: 9).size == 7
+
+  var message = ""
+  _ = codes.plan_to(target) catch refused { message = "{refused}" }
+  expect message.split_text("; ").list() == [
+    `the ring [("ann", 1), ("bob", 2)] needs a spare key that is free before or after the change`,
+    `the ring [("cy", 3), ("dee", 4)] needs a spare key that is free before or after the change`,
+  ]
+}
+
 fn two() -> Codes { Codes.of_pairs([("ann", 1), ("bob", 2)]) }
 
 test "a batch is planned to its final state" {
