@@ -7,7 +7,9 @@ pub data NeedsSpare<L: Owned, R: Owned> { rings: List<List<(L, R)>> }
 
 NeedsSpare<L: Shown + Owned, R: Shown + Owned> is Shown {
   fn text(self) -> Text {
-    @rings.map(ring => "the ring {ring} needs an unused spare key").join("; ")
+    @rings
+      .map(ring => "the ring {ring} needs a spare key that is free before or after the change")
+      .join("; ")
   }
 }
 

@@ -119,7 +119,7 @@ test "with no ring, a spare that a move takes doesn't hold that move back" {
     == [:move("ann", 1, 4), :move("bob", 2, 5), :move("cy", 3, 6)]
 }
 
-test "without an unused spare, rings are refused, each with its present pairs" {
+test "without a usable spare, rings are refused, each with its present pairs" {
   (codes, target) = (five(), five_in_two_rings())
   expect codes.plan_to(target, spare: each(none, some(5))) fails NeedsSpare {
     rings: [[("a", 1), ("b", 2)], [("c", 3), ("d", 4), ("e", 5)]],
@@ -131,8 +131,8 @@ test "a refusal for rings can be printed" {
   var message = ""
   _ = codes.plan_to(target) catch refused { message = "{refused}" }
   expect message.split_text("; ").list() == [
-    `the ring [("a", 1), ("b", 2)] needs an unused spare key`,
-    `the ring [("c", 3), ("d", 4), ("e", 5)] needs an unused spare key`,
+    `the ring [("a", 1), ("b", 2)] needs a spare key that is free before or after the change`,
+    `the ring [("c", 3), ("d", 4), ("e", 5)] needs a spare key that is free before or after the change`,
   ]
 }
 
