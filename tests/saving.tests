@@ -1,0 +1,41 @@
+import json { Json }
+import twoway { Step, TwoWayMap }
+
+type Codes = TwoWayMap<Text, Int>
+
+data Pending is Json { plan: List<Step<Text, Int>> }
+
+fn one_of_each() -> Pending {
+  first = Codes.of_pairs([("ann", 1), ("bob", 2), ("cy", 3)])
+  Pending { plan: first.plan_to(Codes.of_pairs([("bob", 1), ("cyril", 3), ("eve", 2)])) }
+}
+
+test "a plan in a record is saved and read back" {
+  odd_keys = Codes.of_pairs([(`"ann"`, 1), ("bob\nand\\cy", 2)])
+  pending =
+    each(one_of_each(), Pending { plan: [] }, Pending { plan: Codes.new().plan_to(odd_keys) })
+  expect json.decode<Pending>(json.encode(pending)) == pending
+}
+
+// Users keep these, so they mustn't change.
+test "each kind of step is saved in the form that README.md shows" {
+  expect one_of_each().plan.map(step => json.encode(step)) == [
+    `{"drop":["ann",1]}`,
+    `{"rename":[3,"cy","cyril"]}`,
+    `{"move":["bob",2,1]}`,
+    `{"add":["eve",2]}`,
+  ]
+}
+
+test "a step of an unknown kind, or with a key missing or too many, fails to be read" {
+  damaged = each(
+    `"swap":["bob",2,1]`,
+    `"move":[2,1]`,
+    `"move":["bob",1]`,
+    `"move":["bob",2]`,
+    `"move":["bob",2,null]`,
+    `"move":["bob",2,1,0]`,
+  )
+  text = json.encode(one_of_each()).replace(`"move":["bob",2,1]`, damaged)
+  expect json.decode<Pending>(text) fails json.Error { .. }
+}
