@@ -1,4 +1,5 @@
 // Laws about several calls. This file is only here for its proofs, and users can't import it.
+import json
 import ./twoway { Change, Composition, IllegalStep, Pairs, Refused, Step, TwoWayMap, reverse_steps }
 
 // This covers the whole package. In twoway.stet, it would have every importer repeat the proofs.
@@ -199,6 +200,18 @@ proof fn stop_is_safe(
   if plan.last() is some(last) {
     stop_is_safe(first, target, spare, plan[..plan.size - 1], min(done, plan.size - 1), name, code)
   }
+}
+
+pub proof fn saved_steps_read_back(
+  codes: List<Step<Text, Int>>,
+  seats: List<Step<Text, Text>>,
+  names: List<Step<Int, Text>>,
+  numbers: List<Step<Int, Int>>,
+) {
+  claim json.try_decode<List<Step<Text, Int>>>(json.encode(codes)) == codes
+  claim json.try_decode<List<Step<Text, Text>>>(json.encode(seats)) == seats
+  claim json.try_decode<List<Step<Int, Text>>>(json.encode(names)) == names
+  claim json.try_decode<List<Step<Int, Int>>>(json.encode(numbers)) == numbers
 }
 
 // A generic function is proved only for the key types that it's given, and an importer's claim

@@ -39,3 +39,23 @@ test "a step of an unknown kind, or with a key missing or too many, fails to be 
   text = json.encode(one_of_each()).replace(`"move":["bob",2,1]`, damaged)
   expect json.decode<Pending>(text) fails json.Error { .. }
 }
+
+data Seat { row: Char, number: u8 }
+type Guest = named(Text) | party(List<Text>)
+type Price = Decimal(2)
+
+data Plans is Json {
+  codes: List<Step<Text, Int>>,
+  seating: List<Step<Guest, Seat>>,
+  optional: List<Step<Int?, Text?>>,
+  prices: List<Step<(List<u8>, Bool), Price>>,
+}
+
+test "any steps read back as they were, whatever their keys" (plans: Plans) {
+  expect json.decode<Plans>(json.encode(plans)) == plans
+}
+
+test "a key that's missing isn't taken for none" {
+  expect json.decode<Step<Int, Int?>>(`{"move":[1,2,null]}`) == :move(1, 2, none)
+  expect json.decode<Step<Int, Int?>>(`{"move":[1,2]}`) fails json.Error { .. }
+}
