@@ -25,6 +25,8 @@ None.
     when no other spare was accepted.
 15. With Text or Int on either side, a program can claim that a plan reaches its target, and be
     released.
+16. Steps that are saved and read back are the same steps, in the same order. Users keep them, so
+    their saved form doesn't change.
 
 ## Other rules
 - A batch never takes a partner from a key that it doesn't mention. It's refused, unless it also
@@ -32,6 +34,9 @@ None.
 - A batch that gives one key two different partners is refused, as a collision. The last one doesn't
   win, since a batch's changes are simultaneous.
 - A key type can't be a borrowed one, such as Str, since a refusal carries keys.
+- A key type that can't be saved as JSON works everywhere else. Only saving its steps is refused, by
+  the compiler.
+- In a saved step, a key that's none is null. One that's left out is a failure, and isn't read as none.
 - A refusal holds its pairs as typed values, so one function can't pass on the refusals of maps with
   different key types.
 - A batch takes pairs out, and hands them back, in the order that its changes first name their keys.

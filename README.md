@@ -96,6 +96,20 @@ first such step's `position`, from 0, and its `obstacle`: `:missing(pair)`, or e
 
 `reverse_steps(steps)` returns the steps that undo a list, last first.
 
+### Saving steps
+Steps can be written and read as JSON whenever both key types can. After `import json { Json }` and
+`data Pending is Json { plan: List<Step<Text, Int>> }`, save `json.encode(Pending { plan })`, and get
+it back with `json.decode<Pending>(text).plan`. A step's keys are saved in the order above.
+
+| Step | Its saved form |
+|-|-|
+| `:drop("ann", 1)` | `{"drop":["ann",1]}` |
+| `:rename(3, "cy", "cyril")` | `{"rename":[3,"cy","cyril"]}` |
+| `:move("bob", 2, 1)` | `{"move":["bob",2,1]}` |
+| `:add("eve", 2)` | `{"add":["eve",2]}` |
+
+Reading fails with `json.Error` if a step's kind is unknown, or it has too few keys or too many.
+
 ## Plans
 `plan_to(target)` works out legal steps that lead to the target, and `plan_batch(changes)` those that
 lead to a batch's final state. Neither changes the map. A batch that `apply` would refuse gets that
@@ -162,6 +176,7 @@ codes.carry_out(plan)
   are described above. Refused steps change nothing, not even the order. The refusal has the first
   illegal step's position, and its missing pair or else just the pairs in its way, the left key's first.
 - After accepted steps, their reverse is accepted and brings back the same pairs.
+- A list of steps with Text or Int keys reads back from its JSON as the same list.
 - Each step of a plan is legal in its turn, and the last leaves exactly the state that was asked for.
   Its drops, renames and adds are the ones described above, each move is to the key's new partner or
   to the spare, and the kinds are in order.
@@ -181,8 +196,8 @@ release then repeats the proofs for your key types, and with other types they ma
 Most of the laws in proved.stet, which are about several calls, are for Text on the left and Int on
 the right.
 
-The proofs rely on std's claims about Set, and say nothing about printing or about how long a call
-takes. None of them rests on a check at run time.
+The proofs rely on std's claims about Set and JSON, and say nothing about printing or about how long
+a call takes. None of them rests on a check at run time.
 
 The last two points don't hold for every key type. If the type has a `where`, passing a key or a
 spare that doesn't meet it panics. Removing a Text key allocates, as does looking one up by a Str.
@@ -190,6 +205,7 @@ The other points are about calls that return.
 
 ### What's only tested
 - Other key types, searching by a Str or a slice, and printing.
+- The saved form of each step, and that damaged steps fail to be read.
 - The order of the pairs after a batch or `of_pairs`, and of the pairs or collisions that they list.
 - Which of the colliding pairs a refused batch or `of_pairs` gives as the `blocker`, and that it
   doesn't name a collision twice, once each way round.

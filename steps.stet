@@ -8,6 +8,9 @@ pub type Step<L: Owned, R: Owned> =
   | move(left: L, old_right: R, new_right: R)
   | add(left: L, right: R)
 
+// Users keep saved steps, so the cases have to keep their names, and their keys that order.
+Step<L: Json + Owned, R: Json + Owned> is Json
+
 // Keys are printed in pairs, which quote them as a map and a refusal do.
 Step<L: Shown + Copy + Owned, R: Shown + Copy + Owned> is Shown {
   fn text(self) -> Text {

@@ -5,6 +5,8 @@
 
 pub module
 
+import json { Json }
+
 part batch, composition, plan, steps, proofs/plan, proofs/steps, proofs/twoway
 
 // The keys at the same position in the two sets are partners. So each key is stored once, and there

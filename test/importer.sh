@@ -16,10 +16,12 @@ cat > src/main.stet << 'END'
 must not panic
 must terminate
 
-import local/twoway { TwoWayMap, reverse_steps }
+import json { Json }
+import local/twoway { Step, TwoWayMap, reverse_steps }
 
 data Seat { row: Char, number: u8 }
 type Guest = named(Text) | party(List<Text>)
+data Pending is Json { plan: List<Step<Guest, Seat>> }
 
 fn main() {
   (a1, a2) = (Seat { row: 'A', number: 1 }, Seat { row: 'A', number: 2 })
@@ -39,6 +41,7 @@ fn main() {
   first = TwoWayMap<Guest, Seat>.of_pairs([(ann, a1), (band, a2)])
   _ = seating.plan_to(first) catch refused { Console.print("{refused.rings.size}") }
   plan = seating.plan_to(first, spare: Seat { row: 'Z', number: 9 })
+  Console.print("{json.decode<Pending>(json.encode(Pending { plan })).plan == plan}")
   seating.carry_out(plan.last_items(2)) catch illegal { Console.print("{illegal}") }
   seating.carry_out(plan + reverse_steps(plan))
   Console.print("{seating.plan_batch([:remove_left(ann)])}")
@@ -59,6 +62,7 @@ true
 true
 true TwoWayMap [(named("ann"), Seat { row: 'A', number: 2 }), (party(["bob", "cy"]), Seat { row: 'A', number: 1 })]
 1
+true
 step 0 is illegal, with [(named("ann"), Seat { row: 'A', number: 2 })] in the way
 [drop (named("ann"), Seat { row: 'A', number: 2 })]
 true true
@@ -73,6 +77,7 @@ $lines
 import local/twoway { TwoWayMap, reverse_steps }
 
 pub type Price = Decimal(2)
+pub type Badge { number: Int }
 pub type Tree = leaf | node(List<Tree>)
 
 fn works<L: Key + Copy + Owned, R: Key + Copy + Owned>(pair: (L, R)) -> Bool {
@@ -106,9 +111,12 @@ END
   out/main
 }
 
+# JSON has no form for a Badge, a Duration or an Int??, and only saving steps may need one.
 release_with "must not panic
-must terminate" '<Text, Int>(("ann", 1))' '<List<u8>, Price>(([1, 2], 1.50))'
+must terminate" '<Text, Int>(("ann", 1))' '<List<u8>, Price>(([1, 2], 1.50))' \
+  '<Badge, Duration>((Badge { number: 1 }, 1s))'
 
 # The package's proofs don't go through for all of these types. A program that asks for no proofs
 # mustn't be made to repeat them, as it would be by a `must` line in twoway.stet.
-release_with "" '<Int?, Text?>((none, "ann"))' '<Bool, ()>((true, ()))' '<Tree, Int>((:leaf, 1))'
+release_with "" '<Int?, Text?>((none, "ann"))' '<Bool, ()>((true, ()))' '<Tree, Int>((:leaf, 1))' \
+  '<Int??, Int>((some(none), 1))'

@@ -1,5 +1,6 @@
 // Plans and carries out changes to a million pairs. Each case has to take ten seconds at most.
-import twoway { TwoWayMap, reverse_steps }
+import json
+import twoway { Step, TwoWayMap, reverse_steps }
 
 const count = 1_000_000
 
@@ -73,6 +74,11 @@ fn main() {
     plan = map.plan_to(raised)
     map.carry_out(plan)
     map.carry_out(reverse_steps(plan))
+    true
+  })
+
+  timed("a chain that's saved and read back", raised, map => {
+    map.carry_out(json.decode<List<Step<Int, Int>>>(json.encode(map.plan_to(raised))))
     true
   })
 
