@@ -1,0 +1,68 @@
+// Follows README.md's advice for a store, with one whose writes fail before or after they're saved.
+import twoway { Step, TwoWayMap, reverse_steps }
+
+// README.md's loop, as it stands.
+type Codes = TwoWayMap<Text, Int>
+
+fn send(edit codes: Codes, plan: [Step<Text, Int>]) {
+  for done, step in plan {
+    write_row(step) catch failure {
+      codes.carry_out(plan[..done])
+      fail failure
+    }
+  }
+
+  codes.carry_out(plan)
+}
+
+data TimedOut {}
+
+port Store {
+  write(step: Step<Text, Int>) fails TimedOut
+}
+
+fn write_row(step: Step<Text, Int>) { Store.write(step) }
+
+// One write that's reported as failed, after some that aren't.
+data Fault { good_writes: Size, is_saved: Bool }
+
+shared type FakeStore { rows: Codes = Codes.new(), fault: Fault? = none }
+
+FakeStore is Store {
+  fn write(edit self, step: Step<Text, Int>) fails TimedOut {
+    fault = @fault.take() else return @save(step)
+    if fault.good_writes > 0 {
+      @fault = Fault { ..fault, good_writes: fault.good_writes - 1 }
+      return @save(step)
+    }
+
+    if fault.is_saved { @save(step) }
+    fail TimedOut {}
+  }
+}
+
+fn FakeStore.save(edit self, step: Step<Text, Int>) {
+  @rows.carry_out([step]) catch _ { panic("the store was sent an illegal step") }
+}
+
+with Store = FakeStore {}
+
+// Sends a plan to a store that's level with the map, until the fault stops it.
+fn stop(edit codes: Codes, plan: [Step<Text, Int>], fault: Fault) {
+  Store.rows = codes
+  Store.fault = fault
+  expect send(edit codes, plan) fails TimedOut {}
+}
+
+fn two() -> Codes { Codes.of_pairs([("ann", 1), ("bob", 2)]) }
+
+fn traded() -> Codes { Codes.of_pairs([("ann", 2), ("bob", 1)]) }
+
+test "a trade is finished after any write fails, whether or not it was saved" {
+  var codes = two()
+  plan = codes.plan_to(traded(), spare: -1)
+  expect plan.size == 3
+  stop(edit codes, plan, Fault { good_writes: each(0..3), is_saved: each(false, true) })
+  send(edit codes, codes.plan_to(traded(), spare: -1))
+  expect codes == traded() and Store.rows == traded()
+}
