@@ -1,5 +1,5 @@
 // Follows README.md's advice for a store, with one whose writes fail before or after they're saved.
-import twoway { Step, TwoWayMap, reverse_steps }
+import twoway { Change, Collision, NeedsSpare, Refused, Step, TwoWayMap, reverse_steps }
 
 // README.md's loop, as it stands.
 type Codes = TwoWayMap<Text, Int>
@@ -64,5 +64,31 @@ test "a trade is finished after any write fails, whether or not it was saved" {
   expect plan.size == 3
   stop(edit codes, plan, Fault { good_writes: each(0..3), is_saved: each(false, true) })
   send(edit codes, codes.plan_to(traded(), spare: -1))
+  expect codes == traded() and Store.rows == traded()
+}
+
+test "a plan that stops with a key on a spare that the target has is finished" {
+  var codes = Codes.of_pairs([("ann", 1), ("bob", 2), ("cy", 3), ("dee", 4)])
+  target = Codes.of_pairs([("ann", 2), ("bob", 1), ("cy", 4), ("dee", 3), ("eve", 9)])
+  plan = codes.plan_to(target, spare: 9)
+  expect plan.size == 7 and plan[0] == :move("ann", 1, 9)
+  stop(edit codes, plan, Fault { good_writes: 1, is_saved: false })
+  expect codes.plan_to(target, spare: 9) fails NeedsSpare { rings: [[("dee", 4), ("cy", 3)]] }
+
+  send(edit codes, codes.plan_to(target, spare: 9))
+  expect codes == target and Store.rows == target
+}
+
+test "a batch's plan that stops with a key on the spare is finished" {
+  var codes = two()
+  changes: List<Change<Text, Int>> = [:reassign_right(2, "ann"), :reassign_right(1, "bob")]
+  plan = codes.plan_batch(changes, spare: -1)
+  expect plan == [:move("bob", 2, -1), :move("ann", 1, 2), :move("bob", -1, 1)]
+  stop(edit codes, plan, Fault { good_writes: 1, is_saved: false })
+  expect codes.plan_batch(changes, spare: -1) fails Refused {
+    collisions: [Collision { wanted: ("bob", 1), blocker: ("bob", -1) }],
+  }
+
+  send(edit codes, codes.plan_batch(changes, spare: -1))
   expect codes == traded() and Store.rows == traded()
 }
