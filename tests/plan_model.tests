@@ -143,7 +143,7 @@ fn expect_plan_to(first: [Pair], final: [Pair], spare: Int?) {
 }
 
 // Every one-to-one list whose keys are below `limit`, in the order of its left keys.
-fn all_states(limit: Int) -> List<List<Pair>> {
+pub fn all_states(limit: Int) -> List<List<Pair>> {
   var states: List<List<Pair>> = [[]]
   for left in 0..limit {
     for state in copy states {
@@ -175,12 +175,12 @@ test "plans between shuffled maps follow the rules" (seed: u64, size: u8, spare:
 }
 
 // The right keys that just one of the states has. A random spare is seldom one of them.
-fn one_sided_keys(first: [Pair], final: [Pair]) -> List<Int> {
+pub fn one_sided_keys(first: [Pair], final: [Pair]) -> List<Int> {
   keys = (first + final).map(pair => pair.1)
   keys.filter(key => left_of(first, key) is none or left_of(final, key) is none)
 }
 
-fn shuffled(edit rng: random.Rng, count: Int) -> List<Pair> {
+pub fn shuffled(edit rng: random.Rng, count: Int) -> List<Pair> {
   var rights = List.filled_by(count, n => n)
   rng.shuffle(edit rights)
   var pairs = List<Pair>.filled_by(count, n => (n, rights[n]))

@@ -1,5 +1,8 @@
 // Follows README.md's advice for a store, with one whose writes fail before or after they're saved.
+import random
 import twoway { Change, Collision, NeedsSpare, Refused, Step, TwoWayMap, reverse_steps }
+import ./plan_model { all_states, one_sided_keys, shuffled }
+import ./step_model { Pair }
 
 // README.md's loop, as it stands.
 type Codes = TwoWayMap<Text, Int>
@@ -91,4 +94,46 @@ test "a batch's plan that stops with a key on the spare is finished" {
 
   send(edit codes, codes.plan_batch(changes, spare: -1))
   expect codes == traded() and Store.rows == traded()
+}
+
+fn codes_of(pairs: [Pair]) -> Codes {
+  Codes.of_pairs(pairs.map(((left, right)) => ("{left}", right)))
+}
+
+fn all_faults(writes: Size) -> List<Fault> {
+  List.filled_by(2 * writes, n => Fault { good_writes: n / 2, is_saved: n % 2 == 1 })
+}
+
+fn expect_recovery(first: Codes, target: Codes, spare: Int) {
+  plan = first.plan_to(target, spare)
+  for fault in all_faults(plan.size) {
+    for is_undone in [false, true] {
+      var codes = copy first
+      stop(edit codes, plan, fault)
+      if is_undone {
+        send(edit codes, reverse_steps(plan[..fault.good_writes]))
+      } else {
+        send(edit codes, codes.plan_to(target, spare))
+      }
+
+      wanted = if is_undone { first } else { target }
+      expect codes == wanted and Store.rows == wanted
+    }
+  }
+}
+
+test "every plan between two small maps is finished or undone, wherever it stops" {
+  states = all_states(3).map(state => codes_of(state))
+  for first in states {
+    for target in states { expect_recovery(first, target, -1) }
+  }
+}
+
+test "plans between shuffled maps are finished or undone, with any spare" (seed: u64, size: u8) {
+  var rng = random.new(seed)
+  count = Int(size % 8)
+  (first, final) = (shuffled(edit rng, count), shuffled(edit rng, count))
+  for spare in one_sided_keys(first, final) + [-1] {
+    expect_recovery(codes_of(first), codes_of(final), spare)
+  }
 }
