@@ -27,6 +27,9 @@ None.
     released.
 16. Steps that are saved and read back are the same steps, in the same order. Users keep them, so
     their saved form doesn't change.
+17. Wherever a plan stops, and whether or not the failed write was made, following README.md finishes
+    or undoes it, and leaves the map and the store with the same pairs. That advice relies on no
+    step's result being there before its turn.
 
 ## Other rules
 - A batch never takes a partner from a key that it doesn't mention. It's refused, unless it also

@@ -139,18 +139,62 @@ seats, offer one that's being given up or one that stands empty now.
 The refusal's `rings` lists each ring's present pairs. With no ring, the spare is ignored. The drops,
 renames and adds are the same whichever spare is offered.
 
+## Sending a plan to a store
+A write that's reported as failed may still have been saved, as after a timeout. So there's one rule:
+**after any failure, read the store again before going on.** Then finish the same plan, or undo the
+part that was done.
+
+**Nothing else may change the map or the store** from when you plan until the plan is finished or
+undone. That includes the failed write, so be sure that it can't still arrive after you've read.
+
+Here `read_rows()` and `write_row(step)` are your own. The first returns all of the store's pairs, and
+the second makes one step, wholly or not at all. Import `Step`, `TwoWayMap` and `reverse_steps`.
+
 ```stet
-plan = codes.plan_to(target, spare: -1)
-for done, step in plan {
-  write_row(step) catch failure {
-    // Bring the map level with the store. Or roll the store back, by reverse_steps(plan[..done]).
-    codes.carry_out(plan[..done])
-    fail failure
+type Codes = TwoWayMap<Text, Int>
+
+// Start a change with this, as in send(edit codes, plan). If it fails, call finish or undo.
+fn send(edit codes: Codes, steps: [Step<Text, Int>]) {
+  for step in steps {
+    write_row(step)
+    codes.carry_out([step])
   }
 }
 
-codes.carry_out(plan)
+fn finish(edit codes: Codes, plan: [Step<Text, Int>]) {
+  codes = Codes.of_pairs(read_rows())
+  send(edit codes, plan[count_done(codes, plan)..])
+}
+
+fn undo(edit codes: Codes, plan: [Step<Text, Int>]) {
+  codes = Codes.of_pairs(read_rows())
+  send(edit codes, reverse_steps(plan[..count_done(codes, plan)]))
+}
+
+// A plan has got as far as the last step whose result is there.
+fn count_done(codes: Codes, plan: [Step<Text, Int>]) -> Size {
+  last = plan.find_last_where(step => match step {
+    :drop(left, right) => not codes.has_pair(left, right)
+    :rename(right, _, left) | :move(left, _, right) | :add(left, right) =>
+      codes.has_pair(left, right)
+  })
+
+  if last is some(at) { at + 1 } else { 0 }
+}
 ```
+
+If `finish` or `undo` fails too, call either one again. Until one succeeds, the map may differ from the
+store. Always give them the whole plan, just as `plan_to` or `plan_batch` returned it. They need nothing
+else, so to get over a crash, [save the plan](#saving-steps) before you send it. Delete it once it's
+finished or undone, before any other change.
+
+**Don't plan afresh from a half-done state.** A left key may be waiting on the spare, and then planning
+can be refused in two ways, however often you try:
+- `NeedsSpare`, if the final state has the spare and a ring is left, since the spare is now in both
+  states.
+- `Refused`, for the very batch that was accepted before. Say that ann and bob trade by
+  `[:reassign_right(2, "ann"), :reassign_right(1, "bob")]`, and bob is waiting on -1. No change is
+  about that pair, so it would stay, and `("bob", 1)` collides with it.
 
 ## What's proved
 - Looking up a key and then its partner returns the original key, from either side.
@@ -205,6 +249,8 @@ The other points are about calls that return.
 
 ### What's only tested
 - Other key types, searching by a Str or a slice, and printing.
+- The example for a store. tests/store.tests fails each write of many plans, before or after it's
+  saved, and then finishes or undoes them.
 - The saved form of each step, and that damaged steps fail to be read.
 - The order of the pairs after a batch or `of_pairs`, and of the pairs or collisions that they list.
 - Which of the colliding pairs a refused batch or `of_pairs` gives as the `blocker`, and that it
