@@ -230,7 +230,8 @@ fn make_each_call<L: Key + Copy + Owned, R: Key + Copy + Owned>(left: L, right: 
   a_plan_reaches_its_target(edit map, target, right)
   _ = a_planned_batch_agrees_with_apply(edit map, [:remove_left(left)], right)
   map.insert_or_refuse(left, right)
-  _ = map.compose(TwoWayMap<R, R>.new()).map.inverse().is_empty()
+  _ = (map.compose(TwoWayMap<R, Text>.new()), map.compose(TwoWayMap<R, Int>.new()))
+  _ = (map.is_empty(), map.pairs(), map.inverse())
 }
 
 // No call panics or loops forever, and those that shouldn't copy the map allocate nothing. The keys
