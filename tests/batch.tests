@@ -58,3 +58,19 @@ test "a pair that's leaving isn't blamed" {
   expect refusal([:reassign_left("ann", 2), :reassign_left("bob", 3)])
     == `("bob", 3) collides with ("cy", 3)`
 }
+
+test "a removal doesn't cancel a reassignment of the same key, in either order" {
+  var codes = TwoWayMap<Text, Int>.of_pairs([("ann", 1), ("bob", 2)])
+  changes: List<Change<Text, Int>> = [:reassign_left("ann", 5), :remove_left("ann")]
+  expect codes.apply(each(changes, changes.reversed())) == [("ann", 1)]
+  expect codes.pairs() == [("bob", 2), ("ann", 5)]
+}
+
+test "a pair that collides on both sides is refused in the same words, applied or planned" {
+  var codes = TwoWayMap<Text, Int>.of_pairs([("ann", 1), ("bob", 2)]), applied = "", planned = ""
+  changes: List<Change<Text, Int>> = [:reassign_left("dee", 7), :reassign_right(7, "bob")]
+  _ = codes.apply(changes) catch refused { applied = "{refused}" }
+  _ = codes.plan_batch(changes) catch refused { planned = "{refused}" }
+  expect applied == `("bob", 7) collides with ("bob", 2); ("bob", 7) collides with ("dee", 7)`
+  expect planned == applied and codes.pairs() == [("ann", 1), ("bob", 2)]
+}

@@ -14,6 +14,13 @@ test "composing reports the pairs of both maps that found no partner" {
   expect joined.unmatched_first == [("bob", 2)] and joined.unmatched_second == [(9, 'Z')]
 }
 
+test "a map can be composed with itself" {
+  next = TwoWayMap<Int, Int>.of_pairs([(1, 2), (2, 3), (3, 4)])
+  joined = next.compose(next)
+  expect joined.map.pairs() == [(1, 3), (2, 4)]
+  expect joined.unmatched_first == [(3, 4)] and joined.unmatched_second == [(1, 2)]
+}
+
 test "nothing finds a partner in an empty map" {
   full = map_of<Int, Int>([(1, 2)])
   empty = TwoWayMap<Int, Int>.new()

@@ -60,6 +60,25 @@ test "a key that's added can be the spare" {
 
 fn three() -> Codes { Codes.of_pairs([("ann", 1), ("bob", 2), ("cy", 3)]) }
 
+test "a ring's earliest pair goes to the spare, so equal maps can give different plans" {
+  target = Codes.of_pairs([("ann", 2), ("bob", 3), ("cy", 1)])
+  expect three().plan_to(target, spare: 0)
+    == [:move("ann", 1, 0), :move("cy", 3, 1), :move("bob", 2, 3), :move("ann", 0, 2)]
+  expect Codes.of_pairs([("cy", 3), ("ann", 1), ("bob", 2)]).plan_to(target, spare: 0)
+    == [:move("cy", 3, 0), :move("bob", 2, 3), :move("ann", 1, 2), :move("cy", 0, 1)]
+}
+
+test "a plan that's been carried out is refused the second time" {
+  var codes = three(), message = ""
+  plan = codes.plan_to(Codes.of_pairs([("ann", 2), ("bob", 3), ("cy", 1)]), spare: 0)
+  codes.carry_out(plan)
+  expect codes.pairs() == [("bob", 3), ("cy", 1), ("ann", 2)]
+
+  codes.carry_out(plan) catch illegal { message = "{illegal}" }
+  expect message == `step 0 is illegal, with ("ann", 1) missing`
+  expect codes.pairs() == [("bob", 3), ("cy", 1), ("ann", 2)]
+}
+
 test "a key that's dropped can be the spare" {
   expect three().plan_to(Codes.of_pairs([("ann", 2), ("bob", 1)]), spare: 3)
     == [:drop("cy", 3), :move("ann", 1, 3), :move("bob", 2, 1), :move("ann", 3, 2)]

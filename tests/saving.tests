@@ -1,5 +1,5 @@
 import json { Json }
-import twoway { Step, TwoWayMap }
+import twoway { Step, TwoWayMap, reverse_steps }
 
 type Codes = TwoWayMap<Text, Int>
 
@@ -25,6 +25,13 @@ test "each kind of step is saved in the form that README.md shows" {
     `{"move":["bob",2,1]}`,
     `{"add":["eve",2]}`,
   ]
+}
+
+test "a rename is saved with its right key first, even if both sides are text" {
+  seats = TwoWayMap<Text, Text>.of_pairs([("ann", "A1")])
+  plan = seats.plan_to(TwoWayMap.of_pairs([("amy", "A1")]))
+  expect json.encode(plan) == `[{"rename":["A1","ann","amy"]}]`
+  expect json.encode(reverse_steps(plan)) == `[{"rename":["A1","amy","ann"]}]`
 }
 
 test "a step of an unknown kind, or with a key missing or too many, fails to be read" {
