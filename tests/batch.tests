@@ -1,12 +1,11 @@
-import twoway { Change, TwoWayMap }
-
-fn sample() -> TwoWayMap<Text, Int> { TwoWayMap.of_pairs([("ann", 1), ("bob", 2), ("cy", 3)]) }
+import twoway { Change }
+import ./helpers/samples { three_codes, two_codes }
 
 // Returns what the refusal says, having checked that the batch changed nothing, not even the order.
 fn refusal(changes: [Change<Text, Int>]) -> Text {
-  var codes = sample()
+  var codes = three_codes()
   _ = codes.apply(changes) catch refused {
-    expect codes.pairs() == sample().pairs()
+    expect codes.pairs() == three_codes().pairs()
     return "{refused}"
   }
 
@@ -14,30 +13,30 @@ fn refusal(changes: [Change<Text, Int>]) -> Text {
 }
 
 test "two keys trade partners" {
-  var codes = sample()
+  var codes = three_codes()
   expect codes.apply([:reassign_left("ann", 2), :reassign_left("bob", 1)])
     == [("ann", 1), ("bob", 2)]
   expect codes.pairs().sorted() == [("ann", 2), ("bob", 1), ("cy", 3)]
 }
 
 test "three right keys pass their partners around" {
-  var codes = sample()
+  var codes = three_codes()
   _ = codes.apply([:reassign_right(1, "bob"), :reassign_right(2, "cy"), :reassign_right(3, "ann")])
   expect codes.pairs().sorted() == [("ann", 3), ("bob", 1), ("cy", 2)]
 }
 
 test "a removal frees a key for another change, wherever it comes in the batch" {
-  var codes = sample()
+  var codes = three_codes()
   expect codes.apply([:reassign_left("ann", 2), :remove_right(2)]) == [("ann", 1), ("bob", 2)]
   expect codes.pairs().sorted() == [("ann", 2), ("cy", 3)]
 }
 
 test "a batch that asks for what's already so changes nothing" {
-  var codes = sample()
+  var codes = three_codes()
   expect codes.apply([]) == []
   expect codes.apply([:reassign_left("ann", 1), :reassign_right(1, "ann"), :remove_left("dee")])
     == []
-  expect codes.pairs() == sample().pairs()
+  expect codes.pairs() == three_codes().pairs()
 }
 
 test "a batch can't take the partner of a key that it doesn't mention" {
@@ -60,14 +59,14 @@ test "a pair that's leaving isn't blamed" {
 }
 
 test "a removal doesn't cancel a reassignment of the same key, in either order" {
-  var codes = TwoWayMap<Text, Int>.of_pairs([("ann", 1), ("bob", 2)])
+  var codes = two_codes()
   changes: List<Change<Text, Int>> = [:reassign_left("ann", 5), :remove_left("ann")]
   expect codes.apply(each(changes, changes.reversed())) == [("ann", 1)]
   expect codes.pairs() == [("bob", 2), ("ann", 5)]
 }
 
 test "a pair that collides on both sides is refused in the same words, applied or planned" {
-  var codes = TwoWayMap<Text, Int>.of_pairs([("ann", 1), ("bob", 2)]), applied = "", planned = ""
+  var codes = two_codes(), applied = "", planned = ""
   changes: List<Change<Text, Int>> = [:reassign_left("dee", 7), :reassign_right(7, "bob")]
   _ = codes.apply(changes) catch refused { applied = "{refused}" }
   _ = codes.plan_batch(changes) catch refused { planned = "{refused}" }

@@ -1,9 +1,8 @@
-import twoway { Change, Collision, NeedsSpare, Refused, TwoWayMap, reverse_steps }
-
-type Codes = TwoWayMap<Text, Int>
+import twoway { Change, Collision, NeedsSpare, Refused, reverse_steps }
+import ./helpers/samples { Codes, three_codes, two_codes }
 
 test "a chain of moves starts at the end that's free" {
-  var codes = Codes.of_pairs([("ann", 1), ("bob", 2), ("cy", 3)])
+  var codes = three_codes()
   target = Codes.of_pairs([("ann", 2), ("bob", 3), ("cy", 4)])
   plan = codes.plan_to(target, spare: each(none, some(2)))
   expect plan == [:move("cy", 3, 4), :move("bob", 2, 3), :move("ann", 1, 2)]
@@ -13,7 +12,7 @@ test "a chain of moves starts at the end that's free" {
 }
 
 test "the same pairs in another order need no steps" {
-  codes = Codes.of_pairs([("ann", 1), ("bob", 2), ("cy", 3)])
+  codes = three_codes()
   expect codes.plan_to(Codes.of_pairs(codes.pairs().reversed())) == []
   expect Codes.new().plan_to(Codes.new()) == []
 }
@@ -50,7 +49,7 @@ test "one spare serves every ring, for one extra move each" {
 }
 
 test "a key that's added can be the spare" {
-  codes = Codes.of_pairs([("ann", 1), ("bob", 2)])
+  codes = two_codes()
   target = Codes.of_pairs([("ann", 2), ("bob", 1), ("cy", 9)])
   expect codes.plan_to(target, spare: 9)
     == [:move("ann", 1, 9), :move("bob", 2, 1), :move("ann", 9, 2), :add("cy", 9)]
@@ -58,18 +57,16 @@ test "a key that's added can be the spare" {
     == [:move("ann", 1, 8), :move("bob", 2, 1), :move("ann", 8, 2), :add("cy", 9)]
 }
 
-fn three() -> Codes { Codes.of_pairs([("ann", 1), ("bob", 2), ("cy", 3)]) }
-
 test "a ring's earliest pair goes to the spare, so equal maps can give different plans" {
   target = Codes.of_pairs([("ann", 2), ("bob", 3), ("cy", 1)])
-  expect three().plan_to(target, spare: 0)
+  expect three_codes().plan_to(target, spare: 0)
     == [:move("ann", 1, 0), :move("cy", 3, 1), :move("bob", 2, 3), :move("ann", 0, 2)]
   expect Codes.of_pairs([("cy", 3), ("ann", 1), ("bob", 2)]).plan_to(target, spare: 0)
     == [:move("cy", 3, 0), :move("bob", 2, 3), :move("ann", 1, 2), :move("cy", 0, 1)]
 }
 
 test "a plan that's been carried out is refused the second time" {
-  var codes = three(), message = ""
+  var codes = three_codes(), message = ""
   plan = codes.plan_to(Codes.of_pairs([("ann", 2), ("bob", 3), ("cy", 1)]), spare: 0)
   codes.carry_out(plan)
   expect codes.pairs() == [("bob", 3), ("cy", 1), ("ann", 2)]
@@ -80,12 +77,12 @@ test "a plan that's been carried out is refused the second time" {
 }
 
 test "a key that's dropped can be the spare" {
-  expect three().plan_to(Codes.of_pairs([("ann", 2), ("bob", 1)]), spare: 3)
+  expect three_codes().plan_to(Codes.of_pairs([("ann", 2), ("bob", 1)]), spare: 3)
     == [:drop("cy", 3), :move("ann", 1, 3), :move("bob", 2, 1), :move("ann", 3, 2)]
 }
 
 test "a key that a move gives up can be the spare, after that move" {
-  expect three().plan_to(Codes.of_pairs([("ann", 2), ("bob", 1), ("cy", 4)]), spare: 3)
+  expect three_codes().plan_to(Codes.of_pairs([("ann", 2), ("bob", 1), ("cy", 4)]), spare: 3)
     == [:move("cy", 3, 4), :move("ann", 1, 3), :move("bob", 2, 1), :move("ann", 3, 2)]
 }
 
@@ -121,7 +118,7 @@ test "whichever spare serves the rings, the other steps are the same" {
 }
 
 test "a key that's renamed is in both states, so it can't be the spare" {
-  (codes, target) = (three(), Codes.of_pairs([("ann", 2), ("bob", 1), ("cyril", 3)]))
+  (codes, target) = (three_codes(), Codes.of_pairs([("ann", 2), ("bob", 1), ("cyril", 3)]))
   expect codes.plan_to(target, spare: 3) fails NeedsSpare { rings: [[("ann", 1), ("bob", 2)]] }
 }
 
@@ -134,7 +131,7 @@ test "with no ring, the spare is ignored" {
 
 test "with no ring, a spare that a move takes doesn't hold that move back" {
   target = Codes.of_pairs([("ann", 4), ("bob", 5), ("cy", 6)])
-  expect three().plan_to(target, spare: each(1..=7))
+  expect three_codes().plan_to(target, spare: each(1..=7))
     == [:move("ann", 1, 4), :move("bob", 2, 5), :move("cy", 3, 6)]
 }
 
@@ -168,10 +165,8 @@ test "a refusal for rings asks for no more than a spare has to be" {
   ]
 }
 
-fn two() -> Codes { Codes.of_pairs([("ann", 1), ("bob", 2)]) }
-
 test "a batch is planned to its final state" {
-  codes = two()
+  codes = two_codes()
   expect codes.plan_batch([:reassign_left("ann", 2), :remove_right(2)])
     == [:drop("bob", 2), :move("ann", 1, 2)]
   expect codes.plan_batch([:reassign_right(1, "amy")]) == [:rename(1, "ann", "amy")]
@@ -181,7 +176,7 @@ test "a batch is planned to its final state" {
 fn trade() -> List<Change<Text, Int>> { [:reassign_left("ann", 2), :reassign_left("bob", 1)] }
 
 test "a batch that collides gets its usual refusal, even if it has a ring too" {
-  codes = two()
+  codes = two_codes()
   expect codes.plan_batch([:reassign_left("ann", 2)]) fails Refused {
     collisions: [Collision { wanted: ("ann", 2), blocker: ("bob", 2) }],
   }
@@ -200,7 +195,7 @@ test "a batch's spare can't belong to a pair that the batch leaves alone" {
 }
 
 test "a batch's spare can belong to a pair that the batch removes" {
-  codes = three()
+  codes = three_codes()
   expect codes.plan_batch(trade() + [:remove_left("cy")], spare: 3)
     == [:drop("cy", 3), :move("ann", 1, 3), :move("bob", 2, 1), :move("ann", 3, 2)]
   expect codes.plan_batch(trade(), spare: 3) fails NeedsSpare { rings: [[("ann", 1), ("bob", 2)]] }
@@ -210,12 +205,12 @@ test "a batch's spare can belong to a pair that the batch removes" {
 }
 
 test "a batch's spare can be a key that the batch brings in" {
-  expect three().plan_batch([:reassign_left("cy", 4)] + trade(), spare: 4)
+  expect three_codes().plan_batch([:reassign_left("cy", 4)] + trade(), spare: 4)
     == [:move("ann", 1, 4), :move("bob", 2, 1), :move("ann", 4, 2), :move("cy", 3, 4)]
 }
 
 test "a batch's spare can't be a key that the batch takes out and hands back or on" {
-  codes = three()
+  codes = three_codes()
   changes = trade() + [:remove_left("cy"), :reassign_left(each("cy", "cyril"), 3)]
   expect codes.plan_batch(changes, spare: 3) fails NeedsSpare { rings: [[("ann", 1), ("bob", 2)]] }
 }

@@ -1,13 +1,11 @@
 import json { Json }
 import twoway { Step, TwoWayMap, reverse_steps }
-
-type Codes = TwoWayMap<Text, Int>
+import ./helpers/samples { Codes, Guest, Seat, three_codes }
 
 data Pending is Json { plan: List<Step<Text, Int>> }
 
 fn one_of_each() -> Pending {
-  first = Codes.of_pairs([("ann", 1), ("bob", 2), ("cy", 3)])
-  Pending { plan: first.plan_to(Codes.of_pairs([("bob", 1), ("cyril", 3), ("eve", 2)])) }
+  Pending { plan: three_codes().plan_to(Codes.of_pairs([("bob", 1), ("cyril", 3), ("eve", 2)])) }
 }
 
 test "a plan in a record is saved and read back" {
@@ -47,8 +45,6 @@ test "a step of an unknown kind, or with a key missing or too many, fails to be 
   expect json.decode<Pending>(text) fails json.Error { .. }
 }
 
-data Seat { row: Char, number: u8 }
-type Guest = named(Text) | party(List<Text>)
 type Price = Decimal(2)
 
 data Plans is Json {

@@ -1,4 +1,5 @@
-import twoway { IllegalStep, Step, TwoWayMap, reverse_steps }
+import twoway { IllegalStep, Step, reverse_steps }
+import ./helpers/samples { three_codes }
 
 type Steps = List<Step<Text, Int>>
 
@@ -26,10 +27,8 @@ test "reversing twice gives the same steps" (steps: Steps) {
   expect reverse_steps(reverse_steps(steps)) == steps
 }
 
-fn sample() -> TwoWayMap<Text, Int> { TwoWayMap.of_pairs([("ann", 1), ("bob", 2), ("cy", 3)]) }
-
 test "steps order the pairs as removals and insertions would" {
-  var codes = sample()
+  var codes = three_codes()
   codes.carry_out([:move("ann", 1, 7)])
   expect codes.pairs() == [("cy", 3), ("bob", 2), ("ann", 7)]
   codes.carry_out([:rename(3, "cy", "cyril"), :add("dee", 4), :drop("bob", 2)])
@@ -37,7 +36,7 @@ test "steps order the pairs as removals and insertions would" {
 }
 
 test "a refusal names the pairs that are in the way by then, and changes nothing" {
-  var codes = sample()
+  var codes = three_codes()
   expect codes.carry_out([:drop("ann", 1), :move("bob", 2, 1), :add("cy", 1)]) fails IllegalStep {
     position: 2,
     obstacle: :in_the_way([("cy", 3), ("bob", 1)]),
@@ -47,7 +46,7 @@ test "a refusal names the pairs that are in the way by then, and changes nothing
 }
 
 test "a pair that's already there is in its own way, once" {
-  var codes = sample()
+  var codes = three_codes()
   steps: Steps = [each(:add("ann", 1), :move("ann", 1, 1), :rename(1, "ann", "ann"))]
   expect codes.carry_out(steps) fails IllegalStep {
     position: 0,
@@ -56,7 +55,7 @@ test "a pair that's already there is in its own way, once" {
 }
 
 test "a missing pair is reported, and not what's in the way" {
-  var codes = sample()
+  var codes = three_codes()
   expect codes.carry_out([:move("ann", 2, 3)]) fails IllegalStep {
     position: 0,
     obstacle: :missing(("ann", 2)),
@@ -64,7 +63,7 @@ test "a missing pair is reported, and not what's in the way" {
 }
 
 fn refusal(steps: Steps) -> Text {
-  var codes = sample()
+  var codes = three_codes()
   codes.carry_out(steps) catch illegal { return "{illegal}" }
   "accepted"
 }

@@ -2,6 +2,7 @@
 import json
 import random
 import twoway { Change, Collision, NeedsSpare, Refused, Step, TwoWayMap, reverse_steps }
+import ./helpers/samples { two_codes }
 import ./plan_model { all_states, one_sided_keys, shuffled }
 import ./step_model { Pair }
 
@@ -84,12 +85,10 @@ fn stop(edit codes: Codes, plan: [Step<Text, Int>], fault: Fault) {
   expect send(edit codes, plan) fails TimedOut {}
 }
 
-fn two() -> Codes { Codes.of_pairs([("ann", 1), ("bob", 2)]) }
-
 fn traded() -> Codes { Codes.of_pairs([("ann", 2), ("bob", 1)]) }
 
 test "a trade is finished or undone after any write fails, whether or not it was saved" {
-  var codes = two()
+  var codes = two_codes()
   plan = codes.plan_to(traded(), spare: -1)
   expect plan.size == 3
   stop(edit codes, plan, Fault { good_writes: each(0..3), is_saved: each(false, true) })
@@ -98,7 +97,7 @@ test "a trade is finished or undone after any write fails, whether or not it was
     expect codes == traded() and Store.rows == traded()
   } else {
     undo(edit codes, plan)
-    expect codes == two() and Store.rows == two()
+    expect codes == two_codes() and Store.rows == two_codes()
   }
 }
 
@@ -118,7 +117,7 @@ test "a plan that stops with a key on a spare that the target has is finished" {
 }
 
 test "a batch's plan that stops with a key on the spare is finished" {
-  var codes = two()
+  var codes = two_codes()
   changes: List<Change<Text, Int>> = [:reassign_right(2, "ann"), :reassign_right(1, "bob")]
   plan = codes.plan_batch(changes, spare: -1)
   expect plan == [:move("bob", 2, -1), :move("ann", 1, 2), :move("bob", -1, 1)]
