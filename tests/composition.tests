@@ -1,14 +1,17 @@
 import twoway { TwoWayMap }
 
-fn map_of<L: Key + Copy + Owned, R: Key + Copy + Owned>(pairs: [(L, R)]) -> TwoWayMap<L, R> {
+// This can't fail, so it takes generated pairs, and one test can make maps of several types.
+fn map_by_displacing<L: Key + Copy + Owned, R: Key + Copy + Owned>(
+  pairs: [(L, R)],
+) -> TwoWayMap<L, R> {
   var map = TwoWayMap<L, R>.new()
   for (left, right) in pairs { _ = map.insert_or_displace(left, right) }
   map
 }
 
 test "composing reports the pairs of both maps that found no partner" {
-  codes = map_of<Text, Int>([("ann", 1), ("bob", 2), ("cy", 3)])
-  desks = map_of<Int, Char>([(9, 'Z'), (3, 'C'), (1, 'A')])
+  codes = map_by_displacing<Text, Int>([("ann", 1), ("bob", 2), ("cy", 3)])
+  desks = map_by_displacing<Int, Char>([(9, 'Z'), (3, 'C'), (1, 'A')])
   joined = codes.compose(desks)
   expect joined.map.pairs() == [("ann", 'A'), ("cy", 'C')]
   expect joined.unmatched_first == [("bob", 2)] and joined.unmatched_second == [(9, 'Z')]
@@ -22,7 +25,7 @@ test "a map can be composed with itself" {
 }
 
 test "nothing finds a partner in an empty map" {
-  full = map_of<Int, Int>([(1, 2)])
+  full = map_by_displacing<Int, Int>([(1, 2)])
   empty = TwoWayMap<Int, Int>.new()
   expect full.compose(empty).map.is_empty() and full.compose(empty).unmatched_first == [(1, 2)]
   expect empty.compose(full).map.is_empty() and empty.compose(full).unmatched_second == [(1, 2)]
@@ -32,8 +35,8 @@ type Small = Int where 0 <= it < 6
 type SmallPairs = List<(Small, Small)>
 
 test "composing agrees with trying every two pairs" (a: SmallPairs, b: SmallPairs) {
-  first = map_of(a)
-  second = map_of(b)
+  first = map_by_displacing(a)
+  second = map_by_displacing(b)
   var expected = SmallPairs()
   for x in first.pairs() {
     for y in second.pairs() {
@@ -48,12 +51,12 @@ test "composing agrees with trying every two pairs" (a: SmallPairs, b: SmallPair
 }
 
 test "composition is associative" (a: SmallPairs, b: SmallPairs, c: SmallPairs) {
-  (f, g, h) = (map_of(a), map_of(b), map_of(c))
+  (f, g, h) = (map_by_displacing(a), map_by_displacing(b), map_by_displacing(c))
   expect f.compose(g).map.compose(h).map == f.compose(g.compose(h).map).map
 }
 
 test "a map and its inverse compose to the identity on its keys" (pairs: SmallPairs) {
-  map = map_of(pairs)
+  map = map_by_displacing(pairs)
   joined = map.compose(map.inverse())
   expect joined.map.pairs() == map.pairs().map(((left, _)) => (left, left))
   expect joined.unmatched_first == [] and joined.unmatched_second == []

@@ -1,12 +1,13 @@
 // Compares the package with a plain list of pairs, which is searched from the start.
 import twoway { Change, Collision, TwoWayMap }
+import ./helpers/inputs { all_changes }
+import ./helpers/list_model { Pair, final_state, leavers, left_of, right_of }
 
-// With so few keys, random steps often collide.
+// With so few keys, random calls often collide.
 type Name = Int where 0 <= it < 5
 type Code = Int where 10 <= it < 15
-type Pair = (Int, Int)
 
-type Step =
+type Call =
   | displace(Name, Code)
   | refuse(Name, Code)
   | remove_name(Name)
@@ -32,8 +33,8 @@ fn expect_same(map: TwoWayMap<Int, Int>, model: [Pair]) {
   expect map.iter().map(((left, right)) => (Int(left), Int(right))) == map.pairs()
   expect map.size() == model.size and map.is_empty() == model.is_empty()
   for key in 0..25 {
-    expect map.right_of(key) == model.first_where(pair => pair.0 == key)?.1
-    expect map.left_of(key) == model.first_where(pair => pair.1 == key)?.0
+    expect map.right_of(key) == right_of(model, key)
+    expect map.left_of(key) == left_of(model, key)
     expect map.has_left(key) == model.any(pair => pair.0 == key)
     expect map.has_right(key) == model.any(pair => pair.1 == key)
   }
@@ -46,26 +47,6 @@ fn widened(change: Change<Name, Code>) -> Change<Int, Int> {
     :remove_left(name) => :remove_left(name)
     :remove_right(code) => :remove_right(code)
   }
-}
-
-pub fn final_state(model: [Pair], changes: [Change<Int, Int>]) -> List<Pair> {
-  var kept = copy model, added = List<Pair>()
-  for change in changes {
-    match change {
-      :reassign_left(name, code) => {
-        kept.retain(pair => pair.0 != name)
-        added.push_unique((name, code))
-      }
-      :reassign_right(code, name) => {
-        kept.retain(pair => pair.1 != code)
-        added.push_unique((name, code))
-      }
-      :remove_left(name) => kept.retain(pair => pair.0 != name)
-      :remove_right(code) => kept.retain(pair => pair.1 != code)
-    }
-  }
-
-  kept + added
 }
 
 // The pairs that a batch asks for, in the order that it first does.
@@ -87,21 +68,6 @@ fn collisions_of(model: [Pair], changes: [Change<Int, Int>]) -> List<Collision<I
   }
 
   collisions
-}
-
-// The pairs that leave, in the order that the batch first names one of their keys.
-pub fn leavers(model: [Pair], changes: [Change<Int, Int>]) -> List<Pair> {
-  final = final_state(model, changes)
-  var leaving = List<Pair>()
-  for change in changes {
-    for pair in model {
-      if not final.has(pair) and not final_state([pair], [change]).has(pair) {
-        leaving.push_unique(pair)
-      }
-    }
-  }
-
-  leaving
 }
 
 // Applies a batch, checks its answer, and returns the pairs that the map should now have.
@@ -136,12 +102,7 @@ fn expect_batch(
 
 // Three keys on a side allow 24 changes, so this tries 13,824 batches on each size of map.
 test "every batch of three changes to a small map agrees with the list" {
-  var all = List<Change<Int, Int>>()
-  for a in 0..3 {
-    all += [:remove_left(a), :remove_right(a)]
-    for b in 0..3 { all += [:reassign_left(a, b), :reassign_right(a, b)] }
-  }
-
+  all = all_changes(3)
   model = List<Pair>.filled_by(each(0..=3), n => (n, (n + 1) % 3))
   var start = TwoWayMap<Int, Int>.new()
   for (name, code) in model { start.insert_or_refuse(name, code) }
@@ -156,12 +117,12 @@ test "every batch of three changes to a small map agrees with the list" {
   }
 }
 
-test "the map agrees with a list of pairs" (steps: List<Step>) {
+test "the map agrees with a list of pairs" (calls: List<Call>) {
   var map = TwoWayMap<Int, Int>.new(), model = List<Pair>()
-  for step in steps {
+  for call in calls {
     earlier_map = map
     earlier_model = model.sorted()
-    match step {
+    match call {
       :displace(name, code) => {
         in_the_way = blockers(model, (name, code))
         expect map.insert_or_displace(name, code) == in_the_way
@@ -181,11 +142,11 @@ test "the map agrees with a list of pairs" (steps: List<Step>) {
         if in_the_way.is_empty() { model.push_unique(wanted) }
       }
       :remove_name(name) => {
-        expect map.remove_left(name) == model.first_where(pair => pair.0 == name)?.1
+        expect map.remove_left(name) == right_of(model, name)
         remove_each(edit model, model.filter(pair => pair.0 == name))
       }
       :remove_code(code) => {
-        expect map.remove_right(code) == model.first_where(pair => pair.1 == code)?.0
+        expect map.remove_right(code) == left_of(model, code)
         remove_each(edit model, model.filter(pair => pair.1 == code))
       }
       :batch(changes) =>

@@ -1,12 +1,8 @@
 // Judges plans by the rules for them, which are worked out here on plain lists of pairs.
 import random
 import twoway { Change, NeedsSpare, Refused, Step }
-import ./model { final_state, leavers }
-import ./step_model { Pair, Steps, map_of, take_step }
-
-fn right_of(pairs: [Pair], left: Int) -> Int? { pairs.first_where(pair => pair.0 == left)?.1 }
-
-fn left_of(pairs: [Pair], right: Int) -> Int? { pairs.first_where(pair => pair.1 == right)?.0 }
+import ./helpers/inputs { all_changes, all_states, map_or_panic, one_sided_keys, shuffled }
+import ./helpers/list_model { Pair, Steps, final_state, leavers, left_of, right_of, take_step }
 
 // The steps that the two states call for, with the kinds mixed and every move made directly.
 fn direct_steps(first: [Pair], final: [Pair]) -> Steps {
@@ -89,7 +85,7 @@ fn ring_moves(ring: [Pair], spare: Int) -> Steps {
   moves + [:move(ring[0].0, spare, ring[1].1)]
 }
 
-// The whole plan, step for step. An input has to go on giving the plan that it gave before.
+// The whole plan, step for step.
 fn exact_plan(first: [Pair], final: [Pair], spare: Int?) -> Steps {
   others = direct_steps(first, final).filter(step => step is not :move(_, _, _))
   chains = chain_moves(first, final)
@@ -139,21 +135,7 @@ fn expect_plan(
 }
 
 fn expect_plan_to(first: [Pair], final: [Pair], spare: Int?) {
-  expect_plan(first, final, spare, () => map_of(first).plan_to(map_of(final), spare))
-}
-
-// Every one-to-one list whose keys are below `limit`, in the order of its left keys.
-pub fn all_states(limit: Int) -> List<List<Pair>> {
-  var states: List<List<Pair>> = [[]]
-  for left in 0..limit {
-    for state in copy states {
-      for right in 0..limit {
-        if left_of(state, right) is none { states.push(state + [(left, right)]) }
-      }
-    }
-  }
-
-  states
+  expect_plan(first, final, spare, () => map_or_panic(first).plan_to(map_or_panic(final), spare))
 }
 
 // Four keys on a side allow 209 states. The spare 0 is in neither, one or both of any two.
@@ -174,23 +156,8 @@ test "plans between shuffled maps follow the rules" (seed: u64, size: u8, spare:
   for key in one_sided_keys(first, final) { expect_plan_to(first, final, key) }
 }
 
-// The right keys that just one of the states has. A random spare is seldom one of them.
-pub fn one_sided_keys(first: [Pair], final: [Pair]) -> List<Int> {
-  keys = (first + final).map(pair => pair.1)
-  keys.filter(key => left_of(first, key) is none or left_of(final, key) is none)
-}
-
-pub fn shuffled(edit rng: random.Rng, count: Int) -> List<Pair> {
-  var rights = List.filled_by(count, n => n)
-  rng.shuffle(edit rights)
-  var pairs = List<Pair>.filled_by(count, n => (n, rights[n]))
-  rng.shuffle(edit pairs)
-  pairs.truncate(max(count - rng.below(4), 0))
-  pairs
-}
-
 fn expect_plan_batch(start: [Pair], changes: [Change<Int, Int>], spare: Int?) {
-  map = map_of(start)
+  map = map_or_panic(start)
   var applied = copy map
   _ = applied.apply(changes) catch refused {
     expect map.plan_batch(changes, spare) fails Refused { collisions }
@@ -211,12 +178,7 @@ fn expect_plan_batch(start: [Pair], changes: [Change<Int, Int>], spare: Int?) {
 test "every plan for a batch of three changes follows the rules" {
   spare = each(none, some(9), some(2), some(7))
   start = List<Pair>.filled_by(each(2, 3), n => (n, n)) + [(7, 7)]
-  var all = List<Change<Int, Int>>()
-  for a in 0..3 {
-    all += [:remove_left(a), :remove_right(a)]
-    for b in 0..3 { all += [:reassign_left(a, b), :reassign_right(a, b)] }
-  }
-
+  all = all_changes(3)
   for a in all {
     for b in all {
       for c in all { expect_plan_batch(start, [a, b, c], spare) }

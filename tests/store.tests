@@ -2,9 +2,9 @@
 import json
 import random
 import twoway { Change, Collision, NeedsSpare, Refused, Step, TwoWayMap, reverse_steps }
+import ./helpers/inputs { all_states, one_sided_keys, shuffled }
+import ./helpers/list_model { Pair }
 import ./helpers/samples { two_codes }
-import ./plan_model { all_states, one_sided_keys, shuffled }
-import ./step_model { Pair }
 
 // README.md's example starts here. test/readme.sh checks that the two are the same.
 type Codes = TwoWayMap<Text, Int>
