@@ -3,14 +3,7 @@
 # package's guards again for its own key types, so it can fail though every proof here passes.
 set -eu
 
-package=$PWD
-folder=$(mktemp -d)
-trap 'rm -rf "$folder"' EXIT
-cd "$folder"
-stet new user tool empty
-cd user
-stet add "$package" local/twoway
-rm -f src/*.tests
+. test/helpers/new_importer.sh
 
 cat > src/main.stet << 'END'
 must not panic

@@ -3,14 +3,7 @@
 # release repeats the package's proofs for its own key types, without those saved in proofs/found.
 set -eu
 
-package=$PWD
-folder=$(mktemp -d)
-trap 'rm -rf "$folder"' EXIT
-cd "$folder"
-stet new user tool empty
-cd user
-stet add "$package" local/twoway
-rm -f src/*.tests
+. test/helpers/new_importer.sh
 
 cat > src/main.stet << 'END'
 import local/twoway { TwoWayMap }
