@@ -31,36 +31,8 @@ pub fn TwoWayMap.plan_to(self, target: TwoWayMap<L, R>, spare: R? = none) -> Lis
 
   var steps = @plan_drops(target)
   @plan_renames(target, edit steps)
-
-  var waiting = @movers(target)
-  proof start_moving(self, target, waiting, steps)
-  spec start = steps
-  spec movers = waiting
-  first_move = steps.size
-  @plan_chains(target, edit waiting, edit steps)
-  if not waiting.is_empty() {
-    if spare is some(key) and not target.has_right(key) {
-      // If this map has the spare, a drop or a chain has freed it by now.
-      proof start_rings_last(self, target, key, waiting, steps)
-      @plan_rings(target, key, proof_only(self), edit waiting, edit steps)
-    } else if spare is some(key) and not @has_right(key) {
-      // A chain may end up holding the spare, so the rings go first. They share no other key.
-      spec stuck = waiting
-      spec chained = steps
-      chains = steps.split_off(first_move)
-      prove steps == start and chained == start + chains
-      proof start_rings_first(self, target, key, movers, stuck, steps)
-      @plan_rings(target, key, proof_only(stuck), edit waiting, edit steps)
-      proof resume_chains(self, target, key, stuck, waiting, start, steps, chains)
-      steps.append(chains)
-    } else {
-      prove waiting.has_pair(waiting.pair_at(0).0, waiting.pair_at(0).1)
-      fail NeedsSpare { rings: @list_rings(target, waiting) }
-    }
-  }
-
-  proof finish_moving(self, target, spare, waiting, steps)
-  @plan_adds(target, proof_only(Spare<R> { key: spare }), edit steps)
+  @plan_moves(target, spare, edit steps)
+  @plan_adds(target, edit steps)
   steps
 }
 
@@ -181,6 +153,60 @@ fn TwoWayMap.plan_renames(self, target: TwoWayMap<L, R>, edit steps: List<Step<L
   }
 }
 
+// Moves the chains and the rings, or fails if there's a ring and no spare that it can use.
+fn TwoWayMap.plan_moves(self, target: TwoWayMap<L, R>, spare: R?, edit steps: List<Step<L, R>>)
+    fails NeedsSpare<L, R> {
+  spec is_ready = @is_renaming(target, old steps, @size())
+
+  claim if succeeds and is_ready { @is_adding(target, spare, steps, 0) }
+  claim if succeeds and not @can_use(target, spare) { @has_no_ring(target) }
+  claim if fails NeedsSpare { rings } {
+    not @can_use(target, spare) and @are_the_rings(target, rings)
+  }
+
+  var waiting = @movers(target)
+  spec movers = waiting
+  chains_at = steps.size
+  plan_chains(target, edit waiting, edit steps)
+  prove @has_rings_in(target, movers) and @has_rings_in(target, waiting)
+  if waiting.is_empty() {
+    proof if is_ready {
+      finish_moving(self, target, none, movers, waiting, old steps, steps)
+    }
+  } else if spare is some(key) and not (@has_right(key) and target.has_right(key)) {
+    spec stuck = waiting
+    spec chained = steps
+    proof no_ring_has_spare(self, target, key, stuck)
+    rings_at = steps.size
+    @plan_rings(target, key, edit waiting, edit steps)
+    proof if is_ready {
+      finish_rings(self, target, key, movers, stuck, waiting, old steps, chained, steps)
+    }
+
+    // A chain may end up holding a spare that the target has, so then the rings go first. The two
+    // share no other key. The chains still have to be planned first, since that finds the rings.
+    if target.has_right(key) { steps[chains_at..].rotate_left(rings_at - chains_at) }
+  } else {
+    prove waiting.has_pair(waiting.pair_at(0).0, waiting.pair_at(0).1)
+    fail NeedsSpare { rings: @list_rings(target, waiting) }
+  }
+}
+
+fn TwoWayMap.plan_adds(self, target: TwoWayMap<L, R>, edit steps: List<Step<L, R>>) {
+  claim every spare: R? {
+    if @is_adding(target, spare, old steps, 0) { @is_adding(target, spare, steps, target.size()) }
+  }
+
+  for (left, right) in target.iter() {
+    invariant target.is_rest(_rest)
+    invariant every spare: R? {
+      if @is_adding(target, spare, old steps, 0) { @is_adding(target, spare, steps, _rest.at) }
+    }
+
+    if not @has_left(left) and not @is_renamed(target, right) { steps.push(:add(left, right)) }
+  }
+}
+
 // Returns the pairs whose left key has another partner in the target.
 fn TwoWayMap.movers(self, target: TwoWayMap<L, R>) -> TwoWayMap<L, R> {
   claim every l: L, r: R {
@@ -204,75 +230,59 @@ fn TwoWayMap.movers(self, target: TwoWayMap<L, R>) -> TwoWayMap<L, R> {
 }
 
 // Makes every move that isn't in a ring. `waiting` has the pairs that have yet to move.
-fn TwoWayMap.plan_chains(
-  self,
+fn plan_chains<L: Key + Copy + Owned, R: Key + Copy + Owned>(
   target: TwoWayMap<L, R>,
   edit waiting: TwoWayMap<L, R>,
   edit steps: List<Step<L, R>>,
 ) {
-  spec is_ready =
-    @is_moving(target, none, self, old waiting, old steps) and @has_rings_in(target, old waiting)
+  spec before = old waiting
 
-  claim if is_ready {
-    @is_moving(target, none, self, waiting, steps)
-      and @has_rings_in(target, waiting)
-      and waiting.is_stuck(target)
-  }
-
-  claim target.adds_last_moves(old steps, steps, waiting)
+  claim before.adds_moves(target, none, old steps, steps, waiting)
+  claim before.has_rings_in(target, waiting) and waiting.is_stuck(target)
 
   for (_, right) in target.iter() {
-    invariant target.is_rest(_rest) and target.adds_last_moves(old steps, steps, waiting)
-    invariant if is_ready {
-      @is_moving(target, none, self, waiting, steps)
-        and @has_rings_in(target, waiting)
-        and every l: L, r: R {
-          if target.has_pair(l, r) and target.is_among_first(_rest.at, l) and waiting.has_left(l) {
-            waiting.has_right(r)
-          }
-        }
+    invariant target.is_rest(_rest) and before.has_rings_in(target, waiting)
+    invariant before.adds_moves(target, none, old steps, steps, waiting)
+    invariant every l: L, r: R {
+      if target.has_pair(l, r) and target.is_among_first(_rest.at, l) and waiting.has_left(l) {
+        waiting.has_right(r)
+      }
     }
 
-    spec earlier = waiting
     if not waiting.has_right(right) {
-      @pass_on(
-        right,
-        target,
-        proof_only(Spare<R> { key: none }),
-        proof_only(self),
-        edit waiting,
-        edit steps,
-      )
+      spec earlier = waiting
+      spec done = steps
+      pass_on(right, target, edit waiting, edit steps)
+      proof join_moves(before, target, none, old steps, done, earlier, steps, waiting)
     }
-
-    proof if is_ready { has_keys_of(earlier, waiting) }
   }
 }
 
-// Moving one pair of a ring to the spare leaves a chain, which ends by freeing the spare again.
+// Moves the pairs that are still waiting, a ring at a time, in this map's order. Moving one pair of
+// a ring to the spare leaves a chain, which ends by freeing the spare again.
 fn TwoWayMap.plan_rings(
   self,
   target: TwoWayMap<L, R>,
   spare: R,
-  scope: ProofOnly<TwoWayMap<L, R>>,
   edit waiting: TwoWayMap<L, R>,
   edit steps: List<Step<L, R>>,
 ) {
-  spec is_ready = @can_use(target, spare)
-    and @leaves_free(target, scope, old waiting, spare)
-    and @is_moving(target, spare, scope, old waiting, old steps)
-    and (old waiting).is_stuck(target)
-    and (old waiting).is_within(self)
+  spec before = old waiting
+  spec is_ready = before.is_within(self)
+    and before.is_stuck(target)
+    and before.all_move(target)
+    and not before.has_right(spare)
 
   claim if is_ready {
-    @is_moving(target, spare, scope, waiting, steps)
+    before.adds_moves(target, spare, old steps, steps, waiting)
       and every l: L, r: R { not waiting.has_pair(l, r) }
   }
 
   for (left, right) in @iter() {
     invariant @is_rest(_rest)
     invariant if is_ready {
-      @is_moving(target, spare, scope, waiting, steps)
+      before.adds_moves(target, spare, old steps, steps, waiting)
+        and waiting.is_within(before)
         and waiting.is_stuck(target)
         and @is_ahead(waiting, _rest.at)
         and not waiting.has_right(spare)
@@ -284,54 +294,40 @@ fn TwoWayMap.plan_rings(
       steps.push(:move(left, right, spare))
       _ = waiting.insert_or_displace(left, spare)
       spec parked = waiting
+      spec begun = steps
+      pass_on(right, target, edit waiting, edit steps)
       proof if is_ready {
-        park(self, target, spare, scope, stuck, parked, done, (left, right))
-      }
-
-      @pass_on(right, target, proof_only(Spare<R> { key: spare }), scope, edit waiting, edit steps)
-      proof if is_ready {
-        unpark(self, target, spare, stuck, parked, waiting, (left, right))
+        prove stuck.right_of(left) is some(r) and stuck.has_pair(left, r)
+        park(before, target, spare, stuck, parked, old steps, done, (left, right))
+        join_moves(before, target, spare, old steps, begun, parked, steps, waiting)
+        unpark(target, spare, stuck, parked, waiting, (left, right))
       }
     }
   }
 }
 
 // Gives a free right key to the left key that's waiting for it. That frees another, and so on.
-fn TwoWayMap.pass_on(
-  self,
-  first: R,
+fn pass_on<L: Key + Copy + Owned, R: Key + Copy + Owned>(
+  start_key: R,
   target: TwoWayMap<L, R>,
-  spare: ProofOnly<Spare<R>>,
-  scope: ProofOnly<TwoWayMap<L, R>>,
   edit waiting: TwoWayMap<L, R>,
   edit steps: List<Step<L, R>>,
 ) {
   spec before = old waiting
-  spec is_ready =
-    @is_moving(target, spare.key, scope, before, old steps) and not before.has_right(first)
+  spec is_ready = not before.has_right(start_key)
 
   claim if is_ready {
-    @is_moving(target, spare.key, scope, waiting, steps)
-      and @has_passed_on(target, before, first, waiting, none)
-  }
-
-  claim target.adds_last_moves(old steps, steps, waiting)
-  claim every l: L {
-    if waiting.has_left(l) { before.has_left(l) }
+    before.adds_moves(target, none, old steps, steps, waiting)
+      and before.has_passed_on(target, start_key, waiting, none)
   }
 
   // Each pass takes one pair out. An importer sees that a `for` ends without repeating any proof.
-  var free = first
+  var free = start_key
   for passes in 0..waiting.size() {
     invariant waiting.size() + passes == before.size()
-    invariant target.adds_last_moves(old steps, steps, waiting)
-    invariant every l: L {
-      if waiting.has_left(l) { before.has_left(l) }
-    }
-
     invariant if is_ready {
-      @is_moving(target, spare.key, scope, waiting, steps)
-        and @has_passed_on(target, before, first, waiting, free)
+      before.adds_moves(target, none, old steps, steps, waiting)
+        and before.has_passed_on(target, start_key, waiting, free)
         and not waiting.has_right(free)
     }
 
@@ -339,29 +335,11 @@ fn TwoWayMap.pass_on(
     left = target.left_of(free) else break
     freed = waiting.remove_at(waiting.lefts.position(left) else break).1
     proof if is_ready {
-      hand_over(self, target, spare.key, scope, earlier, waiting, steps, (left, freed), free)
+      hand_over(before, target, earlier, waiting, old steps, steps, (left, freed), free)
     }
 
     steps.push(:move(left, freed, free))
     free = freed
-  }
-}
-
-fn TwoWayMap.plan_adds(
-  self,
-  target: TwoWayMap<L, R>,
-  spare: ProofOnly<Spare<R>>,
-  edit steps: List<Step<L, R>>,
-) {
-  spec is_ready = @is_adding(target, spare.key, old steps, 0)
-
-  claim if is_ready { @is_adding(target, spare.key, steps, target.size()) }
-
-  for (left, right) in target.iter() {
-    invariant target.is_rest(_rest)
-      and if is_ready { @is_adding(target, spare.key, steps, _rest.at) }
-
-    if not @has_left(left) and not @is_renamed(target, right) { steps.push(:add(left, right)) }
   }
 }
 
@@ -381,7 +359,7 @@ fn TwoWayMap.list_rings(
   }
 
   var rings = List<List<(L, R)>>()
-  for (_, first) in @iter() {
+  for (_, start_key) in @iter() {
     invariant @is_rest(_rest)
     invariant if is_ready {
       waiting.is_within(stuck)
@@ -393,7 +371,7 @@ fn TwoWayMap.list_rings(
         }
     }
 
-    if waiting.has_right(first) { rings.push(take_ring(first, target, edit waiting)) }
+    if waiting.has_right(start_key) { rings.push(take_ring(start_key, target, edit waiting)) }
   }
 
   rings
@@ -401,22 +379,23 @@ fn TwoWayMap.list_rings(
 
 // Takes out the pair that has this right key, then the one that it's waiting for, and so on.
 fn take_ring<L: Key + Copy + Owned, R: Key + Copy + Owned>(
-  first: R,
+  start_key: R,
   target: TwoWayMap<L, R>,
   edit waiting: TwoWayMap<L, R>,
 ) -> List<(L, R)> {
   spec before = old waiting
-  spec is_ready = before.is_stuck(target) and before.all_move(target) and before.has_right(first)
+  spec is_ready =
+    before.is_stuck(target) and before.all_move(target) and before.has_right(start_key)
 
   claim if is_ready {
-    before.is_ring(target, result) and result[0].1 == first and waiting.is_stuck(target)
+    before.is_ring(target, result) and result[0].1 == start_key and waiting.is_stuck(target)
   }
 
   claim every l: L, r: R {
     waiting.has_pair(l, r) == (before.has_pair(l, r) and not result.has((l, r)))
   }
 
-  var ring = List<(L, R)>(), next: R? = first
+  var ring = List<(L, R)>(), next: R? = start_key
   for passes in 0..waiting.size() {
     invariant waiting.size() + passes == before.size()
     invariant every l: L, r: R {
@@ -425,9 +404,9 @@ fn take_ring<L: Key + Copy + Owned, R: Key + Copy + Owned>(
 
     invariant before.is_chain(target, ring)
     invariant if ring.last() is some(last) {
-      ring[0].1 == first and next == target.right_of(last.0)
+      ring[0].1 == start_key and next == target.right_of(last.0)
     } else {
-      next == first
+      next == start_key
     }
 
     right = next else break

@@ -1,10 +1,6 @@
 // Lemmas and definitions that only the proofs about plans use.
 part of twoway
 
-// The spare, for a stage that needs it only in its proof. A bare ProofOnly<Text?> could be longer
-// than any real text, but a record's fields keep their limits.
-type Spare<R: Owned> { key: R? }
-
 // Whether these are the pairs that a loop over this map has left.
 spec fn TwoWayMap.is_rest(self, rest: Pairs<L, R>) -> Bool { identical(rest.map, self) }
 
@@ -34,8 +30,8 @@ spec fn TwoWayMap.is_begun(
     and if steps.last() is some(last) { last.rank() <= rank }
 }
 
-// The next four say what the steps leave during each stage. `count` is the number of pairs that the
-// stage has visited.
+// The next three say what the steps leave during the drops, the renames and the adds. `count` is
+// the number of pairs that the stage has visited.
 
 spec fn TwoWayMap.is_dropping(
   self,
@@ -68,30 +64,6 @@ spec fn TwoWayMap.is_renaming(
   }
 }
 
-// Only the pairs in `scope` are moving yet. That's the whole map, or the rings if they go first.
-spec fn TwoWayMap.is_moving(
-  self,
-  target: TwoWayMap<L, R>,
-  spare: R?,
-  scope: TwoWayMap<L, R>,
-  waiting: TwoWayMap<L, R>,
-  steps: [Step<L, R>],
-) -> Bool {
-  @is_begun(target, spare, steps, 2)
-    and @waits_within(target, scope)
-    and (every l: L, r: R {
-      if waiting.has_pair(l, r) { @moves(target, l) and scope.has_left(l) }
-    })
-    and every l: L, r: R {
-      @has_after(steps, (l, r))
-        == if waiting.has_left(l) {
-          waiting.has_pair(l, r)
-        } else {
-          @is_at_rest(target, scope, l, r)
-        }
-    }
-}
-
 spec fn TwoWayMap.is_adding(
   self,
   target: TwoWayMap<L, R>,
@@ -110,57 +82,46 @@ spec fn TwoWayMap.is_kept(self, target: TwoWayMap<L, R>, left: L, right: R) -> B
   target.has_pair(left, right) and (@has_left(left) or @is_renamed(target, right))
 }
 
-// Whether a left key that isn't waiting has this partner while the pairs in `scope` move.
-spec fn TwoWayMap.is_at_rest(
+// Whether the moves are legal on this map, and take each left key that's no longer waiting to its
+// partner in the target. This map has only pairs that move, and `move_within` brings in the rest.
+spec fn TwoWayMap.has_moved(
   self,
   target: TwoWayMap<L, R>,
-  scope: TwoWayMap<L, R>,
-  left: L,
-  right: R,
-) -> Bool {
-  if @moves(target, left) and not scope.has_left(left) {
-    @has_pair(left, right)
-  } else {
-    @is_kept(target, left, right)
-  }
-}
-
-// Whether no pair in `scope` wants the right key of one outside it.
-spec fn TwoWayMap.waits_within(self, target: TwoWayMap<L, R>, scope: TwoWayMap<L, R>) -> Bool {
-  every l: L, r: R {
-    if target.has_pair(l, r) and scope.has_left(l) and @left_of(r) is some(holder) {
-      scope.has_left(holder)
-    }
-  }
-}
-
-// Whether no pair has the spare, or will have it while the pairs in `scope` move.
-spec fn TwoWayMap.leaves_free(
-  self,
-  target: TwoWayMap<L, R>,
-  scope: TwoWayMap<L, R>,
+  spare: R?,
+  moves: [Step<L, R>],
   waiting: TwoWayMap<L, R>,
-  spare: R,
 ) -> Bool {
-  not waiting.has_right(spare) and every l: L { not @is_at_rest(target, scope, l, spare) }
+  @accepts(moves)
+    and (every step in moves {
+      step is :move(left, _, right)
+        and @has_left(left)
+        and (spare == right or (target.has_pair(left, right) and not waiting.has_left(left)))
+    })
+    and (every l: L {
+      if waiting.has_left(l) { @has_left(l) }
+    })
+    and every l: L, r: R {
+      @has_after(moves, (l, r))
+        == if waiting.has_left(l) {
+          waiting.has_pair(l, r)
+        } else {
+          @has_left(l) and target.has_pair(l, r)
+        }
+    }
 }
 
-// Whether each step takes a left key to its partner in this map, so that it's no longer waiting.
-spec fn TwoWayMap.are_last_moves(self, steps: [Step<L, R>], waiting: TwoWayMap<L, R>) -> Bool {
-  every step in steps {
-    step is :move(left, _, right) and @has_pair(left, right) and not waiting.has_left(left)
-  }
-}
-
-spec fn TwoWayMap.adds_last_moves(
+// Whether `steps` is `start` and then such moves.
+spec fn TwoWayMap.adds_moves(
   self,
-  before: [Step<L, R>],
+  target: TwoWayMap<L, R>,
+  spare: R?,
+  start: [Step<L, R>],
   steps: [Step<L, R>],
   waiting: TwoWayMap<L, R>,
 ) -> Bool {
-  before.size <= steps.size
-    and steps[..before.size] == before
-    and @are_last_moves(steps[before.size..], waiting)
+  start.size <= steps.size
+    and steps[..start.size] == start
+    and @has_moved(target, spare, steps[start.size..], waiting)
 }
 
 spec fn TwoWayMap.all_move(self, target: TwoWayMap<L, R>) -> Bool {
@@ -179,73 +140,122 @@ spec fn TwoWayMap.is_stuck(self, target: TwoWayMap<L, R>) -> Bool {
 // Whether the waiting pairs are this map's, and include each one that's in a ring.
 spec fn TwoWayMap.has_rings_in(self, target: TwoWayMap<L, R>, waiting: TwoWayMap<L, R>) -> Bool {
   waiting.is_within(self) and every ring: List<(L, R)> {
-    if @is_ring(target, ring) {
-      every pair in ring { waiting.has_pair(pair.0, pair.1) }
-    }
+    if @is_ring(target, ring) { waiting.is_ring(target, ring) }
   }
 }
 
-// What holds as a chain is followed from the right key `first`. No ring is broken into, and no pair
-// is left waiting for a key that the chain has freed, unless it's the latest.
+// What holds as a chain of this map's pairs is followed from `start_key`. No ring is broken into,
+// and no pair is left waiting for a key that the chain has freed, unless it's the latest.
 spec fn TwoWayMap.has_passed_on(
   self,
   target: TwoWayMap<L, R>,
-  before: TwoWayMap<L, R>,
-  first: R,
+  start_key: R,
   waiting: TwoWayMap<L, R>,
   latest: R?,
 ) -> Bool {
-  waiting.is_within(before)
-    and (if @has_rings_in(target, before) { @has_rings_in(target, waiting) })
-    and every l: L, r: R {
-      if target.has_pair(l, r) and waiting.has_left(l) and (r == first or before.has_right(r)) {
-        waiting.has_right(r) or latest == r
-      }
+  @has_rings_in(target, waiting) and every l: L, r: R {
+    if target.has_pair(l, r) and waiting.has_left(l) and (r == start_key or @has_right(r)) {
+      waiting.has_right(r) or latest == r
     }
+  }
 }
 
-proof fn start_moving<L: Key + Copy + Owned, R: Key + Copy + Owned>(
-  first: TwoWayMap<L, R>,
-  target: TwoWayMap<L, R>,
-  movers: TwoWayMap<L, R>,
-  steps: [Step<L, R>],
+// Moves that are legal on a part of a map are legal on the whole, if no other pair is in their way.
+proof fn move_within<L: Key + Copy + Owned, R: Key + Copy + Owned>(
+  whole: TwoWayMap<L, R>,
+  done: [Step<L, R>],
+  part: TwoWayMap<L, R>,
+  moves: [Step<L, R>],
 ) {
-  require first.is_renaming(target, steps, first.size())
+  require whole.accepts(done) and part.accepts(moves)
   require every l: L, r: R {
-    movers.has_pair(l, r) == (first.has_pair(l, r) and first.moves(target, l))
+    part.has_pair(l, r) == (part.has_left(l) and whole.has_after(done, (l, r)))
   }
 
-  claim first.is_moving(target, none, first, movers, steps) and first.has_rings_in(target, movers)
+  require every step in moves {
+    step is :move(left, _, right) and part.has_left(left) and every l: L {
+      if whole.has_after(done, (l, right)) { part.has_left(l) }
+    }
+  }
 
-  prove every l: L { movers.has_left(l) == first.moves(target, l) } by {
-    prove if movers.right_of(l) is some(r) { movers.has_pair(l, r) }
+  claim whole.accepts(done + moves)
+  claim every l: L, r: R {
+    whole.has_after(done + moves, (l, r))
+      == if part.has_left(l) {
+        part.has_after(moves, (l, r))
+      } else {
+        whole.has_after(done, (l, r))
+      }
+  }
+
+  if moves.last() is some(last) {
+    earlier = moves[..moves.size - 1]
+    prove done + moves == done + earlier + [last]
+    move_within(whole, done, part, earlier)
   }
 }
 
+// Moves that are planned for the pairs that were still waiting can follow the ones that are done.
+proof fn join_moves<L: Key + Copy + Owned, R: Key + Copy + Owned>(
+  movers: TwoWayMap<L, R>,
+  target: TwoWayMap<L, R>,
+  spare: R?,
+  start: [Step<L, R>],
+  done: [Step<L, R>],
+  earlier: TwoWayMap<L, R>,
+  steps: [Step<L, R>],
+  waiting: TwoWayMap<L, R>,
+) {
+  require movers.adds_moves(target, spare, start, done, earlier)
+  require earlier.adds_moves(target, none, done, steps, waiting)
+  claim movers.adds_moves(target, spare, start, steps, waiting)
+
+  prove steps[start.size..] == done[start.size..] + steps[done.size..]
+
+  move_within(movers, done[start.size..], earlier, steps[done.size..])
+}
+
+// Once every mover has moved, only the adds are left.
 proof fn finish_moving<L: Key + Copy + Owned, R: Key + Copy + Owned>(
   first: TwoWayMap<L, R>,
   target: TwoWayMap<L, R>,
   spare: R?,
+  movers: TwoWayMap<L, R>,
   waiting: TwoWayMap<L, R>,
+  start: [Step<L, R>],
   steps: [Step<L, R>],
 ) {
-  require first.is_moving(target, spare, first, waiting, steps)
+  require first.is_renaming(target, start, first.size())
+  require every l: L, r: R {
+    movers.has_pair(l, r) == (first.has_pair(l, r) and first.moves(target, l))
+  }
+
+  require spare is none or first.can_use(target, spare)
+  require movers.adds_moves(target, spare, start, steps, waiting)
   require every l: L, r: R { not waiting.has_pair(l, r) }
   claim first.is_adding(target, spare, steps, 0)
+
+  prove every l: L { movers.has_left(l) == first.moves(target, l) } by {
+    prove if movers.right_of(l) is some(r) { movers.has_pair(l, r) }
+  }
 
   prove every l: L { not waiting.has_left(l) } by {
     prove if waiting.right_of(l) is some(r) { waiting.has_pair(l, r) }
   }
+
+  moves = steps[start.size..]
+  prove steps == start + moves
+  move_within(first, start, movers, moves)
+  prove first.follows_rules(target, spare, start + moves)
 }
 
 // Giving a free right key to the pair that's waiting for it is legal, and frees just that pair's.
 proof fn hand_over<L: Key + Copy + Owned, R: Key + Copy + Owned>(
-  first: TwoWayMap<L, R>,
+  movers: TwoWayMap<L, R>,
   target: TwoWayMap<L, R>,
-  spare: R?,
-  scope: TwoWayMap<L, R>,
   earlier: TwoWayMap<L, R>,
   waiting: TwoWayMap<L, R>,
+  start: [Step<L, R>],
   steps: [Step<L, R>],
   pair: (L, R),
   free: R,
@@ -253,14 +263,14 @@ proof fn hand_over<L: Key + Copy + Owned, R: Key + Copy + Owned>(
   spec left = pair.0
   spec freed = pair.1
 
-  require first.is_moving(target, spare, scope, earlier, steps) and not earlier.has_right(free)
+  require movers.adds_moves(target, none, start, steps, earlier) and not earlier.has_right(free)
   require earlier.has_pair(left, freed) and target.has_pair(left, free)
   require every l: L, r: R {
     waiting.has_pair(l, r) == (earlier.has_pair(l, r) and (l, r) != pair)
   }
 
-  claim first.is_moving(target, spare, scope, waiting, steps + [:move(left, freed, free)])
-  claim if first.has_rings_in(target, earlier) { first.has_rings_in(target, waiting) }
+  claim movers.adds_moves(target, none, start, steps + [:move(left, freed, free)], waiting)
+  claim if movers.has_rings_in(target, earlier) { movers.has_rings_in(target, waiting) }
   claim every l: L { waiting.has_left(l) == (earlier.has_left(l) and l != left) }
   claim every r: R {
     waiting.has_right(r) == (earlier.has_right(r) and r != freed)
@@ -278,163 +288,163 @@ proof fn hand_over<L: Key + Copy + Owned, R: Key + Copy + Owned>(
     prove if earlier.left_of(r) is some(l) { earlier.has_pair(l, r) }
   }
 
-  prove every l: L { not first.has_after(steps, (l, free)) }
-  if first.has_rings_in(target, earlier) {
+  prove (steps + [:move(left, freed, free)])[start.size..]
+    == steps[start.size..] + [:move(left, freed, free)]
+  prove every l: L { not movers.has_after(steps[start.size..], (l, free)) }
+  if movers.has_rings_in(target, earlier) {
     prove every ring: List<(L, R)> {
-      if first.is_ring(target, ring) { not ring.has(pair) }
+      if movers.is_ring(target, ring) { not ring.has(pair) }
     }
   }
 }
 
-// Once the chains have moved, a key that the target lacks is free.
-proof fn start_rings_last<L: Key + Copy + Owned, R: Key + Copy + Owned>(
+// Each right key of a ring is in both states.
+proof fn no_ring_has_spare<L: Key + Copy + Owned, R: Key + Copy + Owned>(
   first: TwoWayMap<L, R>,
   target: TwoWayMap<L, R>,
   spare: R,
   stuck: TwoWayMap<L, R>,
-  steps: [Step<L, R>],
 ) {
-  require first.is_moving(target, none, first, stuck, steps) and stuck.is_stuck(target)
-  require not target.has_right(spare)
-  claim first.is_moving(target, spare, first, stuck, steps)
-  claim first.leaves_free(target, first, stuck, spare)
+  require stuck.is_within(first) and stuck.is_stuck(target) and stuck.all_move(target)
+  require first.can_use(target, spare)
+  claim not stuck.has_right(spare)
 
   stuck_keys_are_wanted(stuck, target)
   prove if stuck.left_of(spare) is some(l) { stuck.has_pair(l, spare) }
 }
 
-// Before the chains have moved, a key that the first map lacks is free, and the rings can move
-// alone.
-proof fn start_rings_first<L: Key + Copy + Owned, R: Key + Copy + Owned>(
+// `start` and the chains make `chained`, and that and the rings make `steps`. The moves are then
+// finished, once the rings are on the side of the chains that their spare calls for.
+proof fn finish_rings<L: Key + Copy + Owned, R: Key + Copy + Owned>(
   first: TwoWayMap<L, R>,
   target: TwoWayMap<L, R>,
   spare: R,
   movers: TwoWayMap<L, R>,
   stuck: TwoWayMap<L, R>,
+  waiting: TwoWayMap<L, R>,
+  start: [Step<L, R>],
+  chained: [Step<L, R>],
   steps: [Step<L, R>],
 ) {
-  require first.is_moving(target, none, first, movers, steps)
+  require first.is_renaming(target, start, first.size()) and first.can_use(target, spare)
   require every l: L, r: R {
     movers.has_pair(l, r) == (first.has_pair(l, r) and first.moves(target, l))
   }
 
-  require stuck.is_within(movers) and stuck.is_stuck(target) and not first.has_right(spare)
-  claim first.is_moving(target, spare, stuck, stuck, steps)
-  claim first.leaves_free(target, stuck, stuck, spare)
-  claim every l: L, r: R {
-    if not stuck.has_left(l) {
-      first.has_after(steps, (l, r)) == first.is_at_rest(target, stuck, l, r)
-    }
+  require movers.adds_moves(target, none, start, chained, stuck)
+  require stuck.adds_moves(target, spare, chained, steps, waiting)
+  require stuck.is_within(movers) and stuck.is_stuck(target)
+  require every l: L, r: R { not waiting.has_pair(l, r) }
+  claim if target.has_right(spare) {
+    first.is_adding(target, spare, start + steps[chained.size..] + chained[start.size..], 0)
+  } else {
+    first.is_adding(target, spare, steps, 0)
   }
 
-  has_keys_of(first, stuck)
-  prove every l: L { movers.has_left(l) == first.moves(target, l) } by {
-    prove if movers.right_of(l) is some(r) { movers.has_pair(l, r) }
-  }
-
-  prove every l: L, r: R {
-    if stuck.has_left(l) {
-      stuck.has_pair(l, r) == movers.has_pair(l, r) and movers.has_left(l)
-    }
-  } by {
-    prove stuck.right_of(l) is some(own) and stuck.has_pair(l, own) and movers.has_pair(l, own)
-  }
-
-  prove every r: R {
-    if stuck.has_right(r) { stuck.left_of(r) == first.left_of(r) }
-  } by {
-    prove stuck.left_of(r) is some(l) and stuck.has_pair(l, r) and first.has_pair(l, r)
+  chains = chained[start.size..]
+  rings = steps[chained.size..]
+  either_goes_first(movers, target, spare, chains, stuck, rings, waiting)
+  if target.has_right(spare) {
+    has_keys_of(first, movers)
+    prove (start + rings + chains)[start.size..] == rings + chains
+    finish_moving(first, target, spare, movers, waiting, start, start + rings + chains)
+  } else {
+    prove steps[start.size..] == chains + rings
+    finish_moving(first, target, spare, movers, waiting, start, steps)
   }
 }
 
-// The chains, which were planned to follow `start`, finish the moves if they follow the rings.
-proof fn resume_chains<L: Key + Copy + Owned, R: Key + Copy + Owned>(
-  first: TwoWayMap<L, R>,
+// The rings can follow the chains if the target lacks the spare, since a chain frees it if need be.
+// They can go before the chains if no mover has it to begin with.
+proof fn either_goes_first<L: Key + Copy + Owned, R: Key + Copy + Owned>(
+  movers: TwoWayMap<L, R>,
   target: TwoWayMap<L, R>,
   spare: R,
-  stuck: TwoWayMap<L, R>,
-  waiting: TwoWayMap<L, R>,
-  start: [Step<L, R>],
-  done: [Step<L, R>],
   chains: [Step<L, R>],
+  stuck: TwoWayMap<L, R>,
+  rings: [Step<L, R>],
+  waiting: TwoWayMap<L, R>,
 ) {
-  require first.is_moving(target, spare, stuck, stuck, start)
-  require first.is_moving(target, spare, stuck, waiting, done)
-  require first.is_moving(target, none, first, stuck, start + chains)
-  require target.are_last_moves(chains, stuck) and every l: L, r: R { not waiting.has_pair(l, r) }
-  claim first.is_moving(target, spare, first, waiting, done + chains)
+  require movers.has_moved(target, none, chains, stuck)
+  require stuck.has_moved(target, spare, rings, waiting)
+  require stuck.is_within(movers) and stuck.is_stuck(target)
+  require every l: L, r: R { not waiting.has_pair(l, r) }
+  claim if not target.has_right(spare) { movers.has_moved(target, spare, chains + rings, waiting) }
+  claim if not movers.has_right(spare) { movers.has_moved(target, spare, rings + chains, waiting) }
 
   prove every l: L { not waiting.has_left(l) } by {
     prove if waiting.right_of(l) is some(r) { waiting.has_pair(l, r) }
   }
 
-  prove every l: L {
-    if stuck.has_left(l) { first.moves(target, l) }
-  } by {
-    prove stuck.right_of(l) is some(r) and stuck.has_pair(l, r)
-  }
+  if not target.has_right(spare) { move_within(movers, chains, stuck, rings) }
+  if not movers.has_right(spare) {
+    prove every l: L, r: R {
+      if movers.has_pair(l, r) and (stuck.has_left(l) or stuck.has_right(r)) {
+        stuck.has_pair(l, r)
+      }
+    } by {
+      prove if stuck.right_of(l) is some(own) { stuck.has_pair(l, own) and movers.has_pair(l, own) }
+      prove if stuck.left_of(r) is some(own) { stuck.has_pair(own, r) and movers.has_pair(own, r) }
+    }
 
-  replay(first, target, spare, stuck, start, done, chains)
+    move_within(movers, [], stuck, rings)
+    replay(movers, target, stuck, rings, chains)
+  }
 }
 
-// Whether the rings have moved makes no difference to the other moves.
+// Whether the rings have moved makes no difference to the chains.
 proof fn replay<L: Key + Copy + Owned, R: Key + Copy + Owned>(
-  first: TwoWayMap<L, R>,
+  movers: TwoWayMap<L, R>,
   target: TwoWayMap<L, R>,
-  spare: R,
   stuck: TwoWayMap<L, R>,
-  start: [Step<L, R>],
-  done: [Step<L, R>],
+  rings: [Step<L, R>],
   chains: [Step<L, R>],
 ) {
-  require first.is_begun(target, spare, done, 2) and first.accepts(start + chains)
-  require target.are_last_moves(chains, stuck)
-  require every step in chains { first.calls_for(target, spare, step) }
-  require every l: L, r: R {
-    first.has_after(done, (l, r))
-      == if stuck.has_left(l) { target.has_pair(l, r) } else { first.has_after(start, (l, r)) }
+  require movers.accepts(rings) and movers.accepts(chains)
+  require every step in chains {
+    step is :move(left, _, right) and target.has_pair(left, right) and not stuck.has_left(left)
   }
 
-  claim first.is_begun(target, spare, done + chains, 2)
+  require every l: L, r: R {
+    movers.has_after(rings, (l, r))
+      == if stuck.has_left(l) { target.has_pair(l, r) } else { movers.has_pair(l, r) }
+  }
+
+  claim movers.accepts(rings + chains)
   claim every l: L, r: R {
-    first.has_after(done + chains, (l, r))
-      == if stuck.has_left(l) {
-        target.has_pair(l, r)
-      } else {
-        first.has_after(start + chains, (l, r))
-      }
+    movers.has_after(rings + chains, (l, r))
+      == if stuck.has_left(l) { target.has_pair(l, r) } else { movers.has_after(chains, (l, r)) }
   }
 
   if chains.last() is some(last) {
     earlier = chains[..chains.size - 1]
-    prove start + chains == start + earlier + [last] and done + chains == done + earlier + [last]
-    replay(first, target, spare, stuck, start, done, earlier)
+    prove rings + chains == rings + earlier + [last]
+    replay(movers, target, stuck, rings, earlier)
   }
 }
 
 // Moving a stuck pair to the spare is legal, and frees its right key.
 proof fn park<L: Key + Copy + Owned, R: Key + Copy + Owned>(
-  first: TwoWayMap<L, R>,
+  movers: TwoWayMap<L, R>,
   target: TwoWayMap<L, R>,
   spare: R,
-  scope: TwoWayMap<L, R>,
   stuck: TwoWayMap<L, R>,
   parked: TwoWayMap<L, R>,
+  start: [Step<L, R>],
   steps: [Step<L, R>],
   pair: (L, R),
 ) {
   spec left = pair.0
   spec right = pair.1
 
-  require first.can_use(target, spare) and first.is_moving(target, spare, scope, stuck, steps)
-  require first.leaves_free(target, scope, stuck, spare)
-  require stuck.is_within(first) and stuck.has_left(left) and first.has_pair(left, right)
-  require parked.has_pair(left, spare)
+  require movers.is_stuck(target) and movers.adds_moves(target, spare, start, steps, stuck)
+  require not movers.has_right(spare) and not stuck.has_right(spare)
+  require stuck.has_pair(left, right) and parked.has_pair(left, spare)
   require every l: L, r: R {
     if l != left and r != spare { parked.has_pair(l, r) == stuck.has_pair(l, r) }
   }
 
-  claim first.is_moving(target, spare, scope, parked, steps + [:move(left, right, spare)])
+  claim movers.adds_moves(target, spare, start, steps + [:move(left, right, spare)], parked)
   claim every l: L { parked.has_left(l) == stuck.has_left(l) }
   claim every r: R {
     parked.has_right(r) == (r == spare or (r != right and stuck.has_right(r)))
@@ -442,7 +452,8 @@ proof fn park<L: Key + Copy + Owned, R: Key + Copy + Owned>(
 
   claim stuck.has_right(right) and right != spare
 
-  prove stuck.right_of(left) is some(r) and stuck.has_pair(left, r)
+  prove (steps + [:move(left, right, spare)])[start.size..]
+    == steps[start.size..] + [:move(left, right, spare)]
 
   prove every l: L { parked.has_left(l) == stuck.has_left(l) } by {
     prove if parked.right_of(l) is some(r) { parked.has_pair(l, r) }
@@ -463,7 +474,6 @@ proof fn park<L: Key + Copy + Owned, R: Key + Copy + Owned>(
 
 // The chain that parking starts goes right around the ring, since no stuck pair wants the spare.
 proof fn unpark<L: Key + Copy + Owned, R: Key + Copy + Owned>(
-  first: TwoWayMap<L, R>,
   target: TwoWayMap<L, R>,
   spare: R,
   stuck: TwoWayMap<L, R>,
@@ -484,7 +494,7 @@ proof fn unpark<L: Key + Copy + Owned, R: Key + Copy + Owned>(
     if l != left and r != spare { parked.has_pair(l, r) == stuck.has_pair(l, r) }
   }
 
-  require first.has_passed_on(target, parked, right, waiting, none)
+  require parked.has_passed_on(target, right, waiting, none)
   require every l: L, r: R {
     if waiting.has_pair(l, r) { target.has_left(l) }
   }
