@@ -227,11 +227,11 @@ fn TwoWayMap.exchange(edit self, wanted: Set<(L, R)>, leaving: Set<(L, R)>) {
     }
 
     // This displaces nothing, since a pair that had either key would collide with this one, and
-    // both are in the final state. With `push` here, a `must not panic` importer is rejected.
+    // both are in the final state.
     prove before.would_have(wanted, leaving, (left, right))
     prove if @right_of(left) is some(r) { before.would_have(wanted, leaving, (left, r)) }
     prove if @left_of(right) is some(l) { before.would_have(wanted, leaving, (l, right)) }
-    _ = @insert_or_displace(left, right)
+    @insert_known_to_fit(left, right)
   }
 }
 

@@ -86,13 +86,14 @@ pub fn TwoWayMap.plan_batch(self, changes: [Change<L, R>], spare: R? = none) -> 
   steps
 }
 
-// Makes a map of those of the pairs that this map has, or else of those that it doesn't.
+// Makes a map of those of the pairs that this map has, or else of those that it doesn't. They come
+// from a batch that's been accepted, so no two of them collide.
 fn TwoWayMap.pairs_among(self, pairs: Set<(L, R)>, is_present: Bool) -> TwoWayMap<L, R> {
-  spec are_apart = every a in pairs {
+  spec is_ready = every a in pairs {
     every b in pairs { not collide(a, b) }
   }
 
-  claim if are_apart {
+  claim if is_ready {
     every l: L, r: R {
       result.has_pair(l, r) == (pairs.has((l, r)) and @has_pair(l, r) == is_present)
     }
@@ -100,14 +101,14 @@ fn TwoWayMap.pairs_among(self, pairs: Set<(L, R)>, is_present: Bool) -> TwoWayMa
 
   var map = TwoWayMap<L, R>.new()
   for (left, right) in pairs {
-    invariant if are_apart {
+    invariant if is_ready {
       every l: L, r: R {
         map.has_pair(l, r)
           == (pairs.has((l, r)) and not _rest.has((l, r)) and @has_pair(l, r) == is_present)
       }
     }
 
-    if @has_pair(left, right) == is_present { _ = map.insert_or_displace(left, right) }
+    if @has_pair(left, right) == is_present { map.insert_known_to_fit(left, right) }
   }
 
   map
@@ -121,8 +122,8 @@ fn TwoWayMap.is_renamed(self, target: TwoWayMap<L, R>, right: R) -> Bool {
     and not @has_left(new_left)
 }
 
-// Each stage below claims its result on the condition `is_ready`. With a `proved require` instead,
-// an importer that says `must not panic` would have to repeat these proofs for its own key types.
+// The four stages follow, and then the helpers for the moves. Each stage's claim picks up where the
+// last one's left off. The top of twoway.stet says why they use `is_ready`.
 
 fn TwoWayMap.plan_drops(self, target: TwoWayMap<L, R>) -> List<Step<L, R>> {
   claim @is_dropping(target, result, @size())
@@ -207,7 +208,8 @@ fn TwoWayMap.plan_adds(self, target: TwoWayMap<L, R>, edit steps: List<Step<L, R
   }
 }
 
-// Returns the pairs whose left key has another partner in the target.
+// Returns the pairs whose left key has another partner in the target. They're all this map's, so no
+// two of them collide.
 fn TwoWayMap.movers(self, target: TwoWayMap<L, R>) -> TwoWayMap<L, R> {
   claim every l: L, r: R {
     result.has_pair(l, r) == (@has_pair(l, r) and @moves(target, l))
@@ -222,7 +224,7 @@ fn TwoWayMap.movers(self, target: TwoWayMap<L, R>) -> TwoWayMap<L, R> {
     }
 
     if target.right_of(left) is some(new_right) and new_right != right {
-      _ = movers.insert_or_displace(left, right)
+      movers.insert_known_to_fit(left, right)
     }
   }
 
@@ -292,6 +294,8 @@ fn TwoWayMap.plan_rings(
       spec stuck = waiting
       spec done = steps
       steps.push(:move(left, right, spare))
+
+      // This displaces just (left, right), as that move does. The key now waits on the spare.
       _ = waiting.insert_or_displace(left, spare)
       spec parked = waiting
       spec begun = steps

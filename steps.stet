@@ -69,24 +69,26 @@ pub fn TwoWayMap.carry_out(edit self, steps: [Step<L, R>]) fails IllegalStep<L, 
   }
 }
 
+// Takes a step that's been judged legal, so its new pair collides with none. It mustn't insist that
+// the old pair is there, since `rehearse` calls it on a draft's added pairs alone.
 fn TwoWayMap.take_step(edit self, step: Step<L, R>) {
-  spec is_legal = (old self).allows([], step)
+  spec is_ready = (old self).allows([], step)
 
-  claim if is_legal { @pairs() == order_after_one((old self).pairs(), step) }
+  claim if is_ready { @pairs() == order_after_one((old self).pairs(), step) }
 
   if step.old_pair() is some((left, _)) { _ = @remove_left(left) }
 
   if step.new_pair() is some((left, right)) {
-    prove if is_legal and @right_of(left) is some(r) {
+    prove if is_ready and @right_of(left) is some(r) {
       @has_pair(left, r) and (old self).has_after([], (left, r))
     }
 
-    prove if is_legal and @left_of(right) is some(l) {
+    prove if is_ready and @left_of(right) is some(l) {
       @has_pair(l, right) and (old self).has_after([], (l, right))
     }
 
-    prove if is_legal { not @has_left(left) and not @has_right(right) }
-    _ = @insert_or_displace(left, right)
+    prove if is_ready { not @has_left(left) and not @has_right(right) }
+    @insert_known_to_fit(left, right)
   }
 }
 
@@ -107,6 +109,9 @@ fn TwoWayMap.rehearse(self, steps: [Step<L, R>]) fails IllegalStep<L, R> {
 
     if draft.obstacle(self, step) is some(obstacle) { fail IllegalStep { position, obstacle } }
     if step.old_pair() is some((left, _)) { draft.vacated.put(left) }
+
+    // If the old pair is the map's own, `added` has no pair with its left key. Then take_step
+    // removes nothing, and just adds the new pair.
     draft.added.take_step(step)
   }
 }

@@ -9,6 +9,10 @@ import json { Json }
 
 part batch, composition, plan, steps, proofs/plan, proofs/steps, proofs/twoway
 
+// In these parts, a private function that relies on its caller names what it needs `is_ready`, and
+// claims its result on that condition. With a `proved require` instead, an importer that says
+// `must not panic` would have to repeat the callers' proofs for its own key types.
+
 // The keys at the same position in the two sets are partners. So each key is stored once, and there
 // is no second index that could disagree with the first. Their sizes are tied by a `where` and not
 // a claim, since that lets an importer's release see that each index is in range.
@@ -302,6 +306,17 @@ fn TwoWayMap.pair_at(self, at: Int) -> (L, R) {
   (@lefts.key_at(at), @rights.key_at(at))
 }
 
+// Adds a pair that collides with none, though it may be there already. Nothing is displaced, so no
+// pair is lost by ignoring the result, as the callers' own claims show.
+//
+// `push` would skip some lookups, but an importer that says `must not panic` has to prove its
+// condition again at each call, for its own key types, and is rejected if that fails.
+inline fn TwoWayMap.insert_known_to_fit(edit self, take left: L, take right: R) {
+  _ = @insert_or_displace(left, right)
+}
+
+// Adds a pair whose keys are both free. Only the insertions and `compose` call this, since
+// importers can repeat the proof for those. Before you add a caller, see `insert_known_to_fit`.
 fn TwoWayMap.push(edit self, take left: L, take right: R) {
   proved require not @lefts.has(left) and not @rights.has(right)
   claim @size() == (old self).size() + 1
