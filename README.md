@@ -237,7 +237,7 @@ can be refused in two ways, however often you try:
 The code is the same for all key types, but each call's claims are proved for maps with Text or Int
 on either side. Your own claims can build on those, such as that a plan reaches its target. Your
 release then repeats the proofs for your key types, and with other types they may not go through.
-Most of the laws in proved.stet, which are about several calls, are for Text on the left and Int on
+Most of the laws in proved/laws.stet, which are about several calls, are for Text on the left and Int on
 the right.
 
 The proofs rely on std's claims about Set and JSON, and say nothing about printing or about how long
