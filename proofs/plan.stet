@@ -4,12 +4,6 @@ part of twoway
 // Whether these are the pairs that a loop over this map has left.
 spec fn TwoWayMap.is_rest(self, rest: Pairs<L, R>) -> Bool { identical(rest.map, self) }
 
-spec fn TwoWayMap.is_within(self, whole: TwoWayMap<L, R>) -> Bool {
-  every l: L, r: R {
-    if @has_pair(l, r) { whole.has_pair(l, r) }
-  }
-}
-
 // Whether the waiting pairs are all in this map, and come after its first `count`.
 spec fn TwoWayMap.is_ahead(self, waiting: TwoWayMap<L, R>, count: Int) -> Bool {
   every l: L, r: R {
