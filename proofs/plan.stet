@@ -184,7 +184,6 @@ proof fn move_within<L: Key + Copy + Owned, R: Key + Copy + Owned>(
 
   if moves.last() is some(last) {
     earlier = moves[..moves.size - 1]
-    prove done + moves == done + earlier + [last]
     move_within(whole, done, part, earlier)
   }
 }
@@ -203,8 +202,6 @@ proof fn join_moves<L: Key + Copy + Owned, R: Key + Copy + Owned>(
   require movers.adds_moves(target, spare, start, done, earlier)
   require earlier.adds_moves(target, none, done, steps, waiting)
   claim movers.adds_moves(target, spare, start, steps, waiting)
-
-  prove steps[start.size..] == done[start.size..] + steps[done.size..]
 
   move_within(movers, done[start.size..], earlier, steps[done.size..])
 }
@@ -238,7 +235,6 @@ proof fn finish_moving<L: Key + Copy + Owned, R: Key + Copy + Owned>(
   }
 
   moves = steps[start.size..]
-  prove steps == start + moves
   move_within(first, start, movers, moves)
   prove first.follows_rules(target, spare, start + moves)
 }
@@ -282,9 +278,10 @@ proof fn hand_over<L: Key + Copy + Owned, R: Key + Copy + Owned>(
     prove if earlier.left_of(r) is some(l) { earlier.has_pair(l, r) }
   }
 
-  prove (steps + [:move(left, freed, free)])[start.size..]
-    == steps[start.size..] + [:move(left, freed, free)]
+  // No pair that has already moved took this key, since the target gives it to `left`.
   prove every l: L { not movers.has_after(steps[start.size..], (l, free)) }
+
+  // A pair in a ring wants the key of another that's waiting, so this one is in none.
   if movers.has_rings_in(target, earlier) {
     prove every ring: List<(L, R)> {
       if movers.is_ring(target, ring) { not ring.has(pair) }
@@ -340,10 +337,8 @@ proof fn finish_rings<L: Key + Copy + Owned, R: Key + Copy + Owned>(
   either_goes_first(movers, target, spare, chains, stuck, rings, waiting)
   if target.has_right(spare) {
     has_keys_of(first, movers)
-    prove (start + rings + chains)[start.size..] == rings + chains
     finish_moving(first, target, spare, movers, waiting, start, start + rings + chains)
   } else {
-    prove steps[start.size..] == chains + rings
     finish_moving(first, target, spare, movers, waiting, start, steps)
   }
 }
@@ -412,7 +407,6 @@ proof fn replay<L: Key + Copy + Owned, R: Key + Copy + Owned>(
 
   if chains.last() is some(last) {
     earlier = chains[..chains.size - 1]
-    prove rings + chains == rings + earlier + [last]
     replay(movers, target, stuck, rings, earlier)
   }
 }
@@ -445,9 +439,6 @@ proof fn park<L: Key + Copy + Owned, R: Key + Copy + Owned>(
   }
 
   claim stuck.has_right(right) and right != spare
-
-  prove (steps + [:move(left, right, spare)])[start.size..]
-    == steps[start.size..] + [:move(left, right, spare)]
 
   prove every l: L { parked.has_left(l) == stuck.has_left(l) } by {
     prove if parked.right_of(l) is some(r) { parked.has_pair(l, r) }
