@@ -1,30 +1,84 @@
 # twoway
-A one-to-one map that can be searched from either side, for programs that pair names with codes. It
-holds `(left, right)` pairs, and no two of them share a left key or a right key. Each side can be of
-any type that can be a Map's key and doesn't borrow, so use Text and not Str. A Text key can still
-be looked up by a Str, and a List by a slice, which is copied for the call.
+This Stet package is a one-to-one map that can be searched from either side, for programs that pair
+names with codes. It holds `(left, right)` pairs, and no two of them share a left key or a right key.
+You choose whether a collision is refused or displaces the pairs in its way. You can also change many
+pairs at once, invert a map, or compose two.
 
-Add it to a Stet program with `stet add PATH/TO/THIS/FOLDER local/twoway`, and then:
+It makes *plans* too. If your map mirrors a store that changes one row at a time, such as a table with
+two unique columns, a plan lists single steps that reach a new state without ever using a key twice.
+
+The main rules are [proved](#whats-proved) for Text and Int keys. Speed, printing and other key types
+are among the things that are [only tested](#whats-only-tested). Read the [limits](#limits) before you
+choose your key types.
+
+## Getting started
+Make a program, and add this package to it:
+
+```sh
+stet new codes tool empty
+cd codes
+stet add PATH/TO/THIS/FOLDER local/twoway
+```
+
+Put this in src/main.stet, and run it with `stet run`:
 
 ```stet
 import local/twoway { TwoWayMap }
 
 fn main() {
   var codes = TwoWayMap<Text, Int>.of_pairs([("ann", 1), ("bob", 2)])
-  if codes.left_of(2) is some(name) { Console.print(name) }  // bob
+  if codes.left_of(2) is some(name) { Console.print(name) }
 
-  // This prints ("cy", 1) collides with ("ann", 1)
   codes.insert_or_refuse("cy", 1) catch refused { Console.print("{refused}") }
 
   // Two keys trade partners.
   _ = codes.apply([:reassign_left("ann", 2), :reassign_left("bob", 1)])
 
   displaced = codes.insert_or_displace("ann", 1)
-  Console.print("{displaced}")  // [("ann", 2), ("bob", 1)]
+  Console.print("{displaced}")
 }
 ```
 
-[demo/main.stet](demo/main.stet) is a longer program, which also inverts and composes.
+It prints:
+
+```text
+bob
+("cy", 1) collides with ("ann", 1)
+[("ann", 2), ("bob", 1)]
+```
+
+The next program makes a plan, and runs in the same way. Ann and bob can't trade codes one row at a
+time unless one of them steps aside, so it offers the spare code 0.
+
+```stet
+import local/twoway { TwoWayMap }
+
+fn main() {
+  var codes = TwoWayMap<Text, Int>.of_pairs([("ann", 1), ("bob", 2), ("cy", 3), ("dee", 4)])
+  target = TwoWayMap<Text, Int>.of_pairs([("ann", 2), ("bob", 1), ("cyril", 3), ("eve", 5)])
+
+  plan = codes.plan_to(target, spare: 0)
+  for step in plan { Console.print("{step}") }
+
+  codes.carry_out(plan)
+  Console.print("reached the target: {codes == target}")
+}
+```
+
+It prints:
+
+```text
+drop ("dee", 4)
+rename ("cy", 3) to ("cyril", 3)
+move ("ann", 1) to ("ann", 0)
+move ("bob", 2) to ("bob", 1)
+move ("ann", 0) to ("ann", 2)
+add ("eve", 5)
+reached the target: true
+```
+
+[demo/main.stet](demo/main.stet) is a longer program, which also inverts and composes. Run it from this
+package's folder with `stet run demo/main.stet`.
 
 ## Calls
 | Call | What it does |
@@ -47,8 +101,6 @@ fn main() {
 - A pair never collides with itself, so asking for one twice, or for one that's there, does no harm.
 - Pairs are listed in the order that they were added, except that when one leaves, the last moves
   into its place. `==` ignores the order. A map can be printed if its keys can.
-- If a key's type has a `where`, test outside input against it first, as with `Code.of(n)`. Looking
-  up a value that doesn't meet it panics, where std's Map would find nothing.
 - Lookups, insertions and removals take constant time on average, and a batch takes time in
   proportion to its own size. So do `plan_batch` and `carry_out`, while `plan_to` takes time in
   proportion to the two maps. `inverse()` copies the map only if you go on using the original.
@@ -69,15 +121,9 @@ partner from a key that isn't being reassigned, remove that pair too:
 ## Refusals
 `Refused` has a list of `collisions`. Each has the `wanted` pair, and the `blocker` that shares a key
 with it. The blocker is a pair that stays in the map, or else the batch's first to ask for that key.
-Each collision holds its own copies of both pairs.
-
-A Stet function can't pass on both a `Refused<Text, Int>` and a `Refused<Int, Text>`. If yours uses
-maps of different types, catch one of the refusals and convert it, as the demo does. The same goes
-for `IllegalStep` and `NeedsSpare`, below.
 
 ## Steps
-A map often mirrors a store that changes one row at a time, such as a table with two unique columns.
-A `Step` is one such change. It can be printed if its keys can.
+A `Step` changes one pair, as a store would change one row. It can be printed if its keys can.
 
 | Step | What it does |
 |-|-|
@@ -97,9 +143,30 @@ first such step's `position`, from 0, and its `obstacle`: `:missing(pair)`, or e
 `reverse_steps(steps)` returns the steps that undo a list, last first.
 
 ### Saving steps
-Steps can be written and read as JSON whenever both key types can. After `import json { Json }` and
-`data Pending is Json { plan: List<Step<Text, Int>> }`, save `json.encode(Pending { plan })`, and get
-it back with `json.decode<Pending>(text).plan`. A step's keys are saved in the order above.
+Steps can be written and read as JSON whenever both key types can.
+
+```stet
+import json { Json }
+import local/twoway { Step, TwoWayMap }
+
+data Pending is Json { plan: List<Step<Text, Int>> }
+
+fn main() {
+  codes = TwoWayMap<Text, Int>.of_pairs([("ann", 1)])
+  saved = json.encode(Pending { plan: codes.plan_batch([:reassign_right(1, "amy")]) })
+  Console.print(saved)
+  Console.print("{json.decode<Pending>(saved).plan}")
+}
+```
+
+It prints:
+
+```text
+{"plan":[{"rename":[1,"ann","amy"]}]}
+[rename ("ann", 1) to ("amy", 1)]
+```
+
+A step's keys are saved in the order that it holds them.
 
 | Step | Its saved form |
 |-|-|
@@ -196,31 +263,74 @@ can be refused in two ways, however often you try:
   `[:reassign_right(2, "ann"), :reassign_right(1, "bob")]`, and bob is waiting on -1. No change is
   about that pair, so it would stay, and `("bob", 1)` collides with it.
 
+## Limits
+### Key types
+- Each side can be of any type that can be a Map's key and doesn't borrow, so use Text and not Str.
+  A Text key can still be looked up by a Str, and a List by a slice, which is copied for the call.
+- If a key's type has a `where`, test outside input against it first, as with `Code.of(n)`. Passing a
+  key that doesn't meet it panics, even in a lookup, where std's Map would find nothing. A spare that
+  doesn't meet it panics too, even when there's no ring.
+
+### Releasing your program
+- A recursive key type can't be released under `must not panic`.
+- Under `must not panic`, a release repeats some of the proofs for your key types. Those can fail for
+  `()` and for a bare optional, so wrap an optional key in a record.
+- Your own claims can build on the package's, such as that a plan reaches its target. Your release
+  then repeats those proofs, and with keys other than Text and Int they may not go through.
+
+### Large refusals, and those of several types
+- A refusal can be far larger than its input, since each collision holds its own copies of both pairs.
+  One 100 KB key that blocks 20,000 changes takes 1.9 GB. If strangers supply the keys, limit their size.
+- A Stet function can't pass on both a `Refused<Text, Int>` and a `Refused<Int, Text>`. If yours uses
+  maps of different types, catch one of the refusals and convert it, as the demo does. The same goes
+  for `IllegalStep` and `NeedsSpare`.
+
+### Printing and JSON
+- An `Obstacle` and a `Composition` can't be printed, nor can a `Change` with Text keys. Print their
+  parts instead.
+- A map can't be written as JSON, but its `pairs()` can.
+
 ## What's proved
+These rules are proved for maps of any size. [Where the proofs stop](#where-the-proofs-stop) says which
+key types they cover.
+
+### Lookups and listing
 - Looking up a key and then its partner returns the original key, from either side.
+- Two maps are `==` exactly when they have the same pairs.
+- `pairs()` lists each pair once, `size()` is their number, and `iter()` visits that same list.
+- No result lists a pair twice.
+
+### Insertions and removals
 - A displacing insertion adds its pair, and hands back exactly the pairs that it removed. Those are
   at most two, and each had one of its keys.
 - A refusing insertion fails exactly when another pair has one of its keys. It then names those
   pairs and changes nothing. Otherwise it adds its pair, and leaves the rest alone.
+- A removal takes out that key's pair and no other.
+- Insertions and removals keep the order that's described above, and an insertion names the left
+  key's pair first.
+
+### Batches and their refusals
 - A batch is accepted exactly when its final state is one-to-one. The map is then that state, and
   the result has exactly the pairs that left. No change in it is dropped, and two keys can always
   trade partners.
 - A refused batch changes nothing. It names every pair of its final state that collides, and no other.
 - `of_pairs` gives just the pairs that were listed, or names just those that collide.
-- A removal takes out that key's pair and no other.
+- A refusal gives each `wanted` pair at most one blocker for each of its two keys, and a pair that the
+  map already has is never the `wanted` one.
+
+### Inverting and composing
 - The inverse has the same pairs turned around, and inverting twice gives the original.
 - A composition has exactly the pairs that join, and lists exactly the pairs of each map that don't.
-- Two maps are `==` exactly when they have the same pairs.
-- `pairs()` lists each pair once, `size()` is their number, and `iter()` visits that same list.
-- No result lists a pair twice. A refusal gives each `wanted` pair at most one blocker for each of
-  its two keys, and a pair that the map already has is never the `wanted` one.
-- Insertions and removals keep the order that's described above, and an insertion names the left
-  key's pair first. The inverse and a composition keep the order of the maps that they came from.
+- The inverse and a composition keep the order of the maps that they came from.
+
+### Carrying out and saving steps
 - Steps are accepted exactly when each is legal in its turn, and leave the pairs and the order that
   are described above. Refused steps change nothing, not even the order. The refusal has the first
   illegal step's position, and its missing pair or else just the pairs in its way, the left key's first.
 - After accepted steps, their reverse is accepted and brings back the same pairs.
 - A list of steps with Text or Int keys reads back from its JSON as the same list.
+
+### Planning
 - Each step of a plan is legal in its turn, and the last leaves exactly the state that was asked for.
   Its drops, renames and adds are the ones described above, each move is to the key's new partner or
   to the spare, and the kinds are in order.
@@ -229,47 +339,52 @@ can be refused in two ways, however often you try:
 - Planning a batch fails with `Refused` exactly when `apply` does, and with the same collisions.
 - Otherwise, planning fails with `NeedsSpare` exactly when there's a ring, and the spare is missing
   or is a right key in both states. The refusal lists every ring once, and nothing else.
+
+### Panics and allocation
 - With Int keys, no call panics or loops forever, though one can run out of memory.
 - With Int keys, lookups, removals, `==`, `iter()` and inverting a map that isn't used again
   allocate nothing.
 
 ### Where the proofs stop
 The code is the same for all key types, but each call's claims are proved for maps with Text or Int
-on either side. Your own claims can build on those, such as that a plan reaches its target. Your
-release then repeats the proofs for your key types, and with other types they may not go through.
-Most of the laws in proved/laws.stet, which are about several calls, are for Text on the left and Int on
-the right.
+on either side. Most of the laws in proved/laws.stet, which are about several calls, are for Text on
+the left and Int on the right.
 
 The proofs rely on std's claims about Set and JSON, and say nothing about printing or about how long
 a call takes. None of them rests on a check at run time.
 
-The last two points don't hold for every key type. If the type has a `where`, passing a key or a
-spare that doesn't meet it panics. Removing a Text key allocates, as does looking one up by a Str.
-The other points are about calls that return.
+The rules on panics and allocation don't hold for every key type. A type with a `where` has the
+[limit](#key-types) above. Removing a Text key allocates, as does looking one up by a Str. The other
+rules are about calls that return.
 
-### What's only tested
-- Other key types, searching by a Str or a slice, and printing.
-- The example for a store. tests/store.tests fails each write of many plans, before or after it's
-  saved, and then finishes or undoes them.
-- The saved form of each step, and that damaged steps fail to be read.
-- The order of the pairs after a batch or `of_pairs`, and of the pairs or collisions that they list.
-- Which of the colliding pairs a refused batch or `of_pairs` gives as the `blocker`, and that it
-  doesn't name a collision twice, once each way round.
-- That each ring costs exactly one extra move, and that no other move goes to the spare.
-- The order of the rings in a refusal, and which pair of each comes first or goes to the spare.
-- The order within each kind of step.
-- That a plan with no ring is the same for every spare, and that an input which gave a plan in an
-  earlier version still gives that plan.
-- Speed. test/scaling.stet checks that lookups, insertions, removals, and batches, planned batches
-  and steps of up to 130 changes are about as quick on a large map as on a small one. test/large.stet
-  runs the map on a million pairs, and prints its times. test/large_plans.stet plans and carries out
-  a million moves, and allows ten seconds for each case.
-- That a program which adds the package can be released, even if it says `must not panic` or
-  `must terminate`, which test/importer.sh tries. Under `must not panic`, a release repeats some of
-  the proofs for its own key types. Those can fail for `()` and for a bare optional, so wrap an
-  optional key in a record.
-- That a program which claims that a plan reaches its target can be released with Text on the right,
-  which test/importer_claims.sh tries.
+## What's only tested
+- Other key types, searching by a Str or a slice, and printing are only tested.
+- The example for a store finishes or undoes a stopped plan. tests/store.tests fails each write of many
+  plans, before or after it's saved.
+- Each step has the saved form that's shown above, and damaged steps fail to be read.
+- A batch and `of_pairs` leave their pairs in a fixed order, and list pairs and collisions in one.
+  [NOTES.md](NOTES.md) gives those orders.
+- A refused batch or `of_pairs` gives the `blocker` that's described above, and doesn't name a collision
+  twice, once each way round.
+- Each ring costs exactly one extra move, and no other move goes to the spare.
+- Rings come in a fixed order, and each one's earliest pair is listed first or goes to the spare.
+- The steps of each kind come in a fixed order, with the rings before or after the other moves as above.
+- A plan with no ring is the same for every spare.
+- Speed is only tested. test/scaling.stet checks that lookups, insertions, removals, and batches, planned
+  batches and steps of up to 130 changes are about as quick on a large map as on a small one.
+  test/large.stet runs the map on a million pairs, and prints its times. test/large_plans.stet plans
+  and carries out a million moves, and allows ten seconds for each case.
+- A program that adds the package can be released, even if it says `must not panic` or `must terminate`,
+  within the [limits](#releasing-your-program) above. test/importer.sh tries that.
+- A program that claims that a plan reaches its target can be released with Text on the right.
+  test/importer_claims.sh tries that.
+- The programs on this page print what's shown. test/readme.sh runs them.
+
+## Working on the package
+In this folder, `stet prove --thorough` checks the proofs, and `stet test --thorough --scripts` runs
+every test. [NOTES.md](NOTES.md) has the rules that a change must keep, and the top of
+[proved.stet](proved.stet) says where to list a new call. The lemmas are in proofs/, and the helpers
+that tests share are in tests/helpers/.
 
 tests/model.tests compares the map with a plain list of pairs, tests/sizes.tests tries every size up
 to 130 and a few in the thousands, and tests/keys.tests tries borrowed and optional keys.
