@@ -41,6 +41,7 @@ None.
   ring's earliest pair is listed first, or goes to the spare.
 - The plans for equal maps in different orders can differ in the order within a kind of step, and in
   which of a ring's keys goes to the spare.
+- When a move or a rename to the same key is refused, that very pair is the one in its way.
 - In a saved step, a key that's none is null. One that's left out is a failure, and isn't read as none.
 - A key type that can't be saved as JSON works everywhere else. Only saving its steps is refused, by
   the compiler.
