@@ -4,20 +4,23 @@ import ./helpers/samples { Codes, Guest, Seat, three_codes }
 
 data Pending is Json { plan: List<Step<Text, Int>> }
 
-fn one_of_each() -> Pending {
+fn pending_with_each_kind() -> Pending {
   Pending { plan: three_codes().plan_to(Codes.of_pairs([("bob", 1), ("cyril", 3), ("eve", 2)])) }
 }
 
 test "a plan in a record is saved and read back" {
   odd_keys = Codes.of_pairs([(`"ann"`, 1), ("bob\nand\\cy", 2)])
-  pending =
-    each(one_of_each(), Pending { plan: [] }, Pending { plan: Codes.new().plan_to(odd_keys) })
+  pending = each(
+    pending_with_each_kind(),
+    Pending { plan: [] },
+    Pending { plan: Codes.new().plan_to(odd_keys) },
+  )
   expect json.decode<Pending>(json.encode(pending)) == pending
 }
 
 // Users keep these, so they mustn't change.
 test "each kind of step is saved in the form that README.md shows" {
-  expect one_of_each().plan.map(step => json.encode(step)) == [
+  expect pending_with_each_kind().plan.map(step => json.encode(step)) == [
     `{"drop":["ann",1]}`,
     `{"rename":[3,"cy","cyril"]}`,
     `{"move":["bob",2,1]}`,
@@ -41,7 +44,7 @@ test "a step of an unknown kind, or with a key missing or too many, fails to be 
     `"move":["bob",2,null]`,
     `"move":["bob",2,1,0]`,
   )
-  text = json.encode(one_of_each()).replace(`"move":["bob",2,1]`, damaged)
+  text = json.encode(pending_with_each_kind()).replace(`"move":["bob",2,1]`, damaged)
   expect json.decode<Pending>(text) fails json.Error { .. }
 }
 
